@@ -1,0 +1,63 @@
+// The old app's rules: every balance carries forward, even an overspent one, and at the end of a
+// month some envelopes spill into others.
+import ./ledger { Activity, Balances, Money }
+
+// What passes from one envelope to another.
+pub type Overflow =
+  | leftover(above: Money)  // whatever it holds above this amount
+  | overspending            // its whole shortfall, even if that overspends the other envelope
+
+pub data Spill { from: Size, into: Size, what: Overflow }
+
+// A spill that happened. Its amount is negative for overspending, since a debt is what moves.
+pub data Move { from: Size, into: Size, amount: Money }
+
+pub data OldMonth { closing: Balances, moves: List<Move> }
+
+pub spec fn gain(move: Move, envelope: Int) -> Money {
+  received: Money = if move.into == envelope { move.amount } else { 0 }
+  given: Money = if move.from == envelope { move.amount } else { 0 }
+  received - given
+}
+
+fn Overflow.amount(self, balance: Money) -> Money {
+  match self {
+    :leftover(above) => max(balance - above, 0)
+    :overspending => min(balance, 0)
+  }
+}
+
+// Applies each spill once, in order, so a later one sees what an earlier one moved.
+fn apply_spills(edit held: List<Money>, spills: [Spill]) -> List<Move> {
+  claim held.size == old held.size and held.sum() == (old held).sum()
+  claim every move in result { move.from < held.size and move.into < held.size }
+  claim every envelope in 0..held.size {
+    held[envelope] == (old held)[envelope] + result.sum(move => gain(move, envelope))
+  }
+
+  var moves = List<Move>()
+  for spill in spills {
+    amount = spill.what.amount(held[spill.from])
+    if amount == 0 { continue }
+    held[spill.from] -= amount
+    held[spill.into] += amount
+    moves.push(Move { from: spill.from, into: spill.into, amount })
+  }
+
+  moves
+}
+
+pub fn close_month(opening: Balances, activity: Activity, spills: [Spill]) -> OldMonth {
+  require activity.allocated.size == opening.held.size
+
+  // Only income and purchases change the total.
+  claim result.closing.total() == opening.total() + activity.income - activity.spent.sum()
+
+  var held = List.filled_by(opening.held.size, envelope => {
+    opening.held[envelope] + activity.allocated[envelope] - activity.spent[envelope]
+  })
+
+  moves = apply_spills(edit held, spills)
+  unassigned = opening.unassigned + activity.income - activity.allocated.sum()
+  OldMonth { closing: Balances { held, unassigned }, moves }
+}
