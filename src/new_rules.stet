@@ -1,0 +1,30 @@
+// The new app's rules: nothing spills, and a category that ended last month overspent starts again
+// from zero, with its shortfall taken from unassigned money.
+import ./ledger { Activity, Balances, Money }
+
+pub fn close_month(opening: Balances, activity: Activity) -> Balances {
+  require activity.allocated.size == opening.held.size
+
+  // Only income and purchases change the total, so a reset doesn't forgive a debt.
+  claim result.total() == opening.total() + activity.income - activity.spent.sum()
+
+  held = List.filled_by(opening.held.size, category => {
+    max(opening.held[category], 0) + activity.allocated[category] - activity.spent[category]
+  })
+
+  shortfalls = opening.held.sum(balance => max(-balance, 0))
+  unassigned = opening.unassigned - shortfalls + activity.income - activity.allocated.sum()
+  Balances { held, unassigned }
+}
+
+test "a leftover carries forward, and a shortfall comes out of unassigned money" {
+  opening = Balances { held: [20, -30.50], unassigned: 5 }
+  activity = Activity { income: 500, allocated: [300, 100], spent: [250.25, 90] }
+  expect close_month(opening, activity) == Balances { held: [69.75, 10], unassigned: 74.50 }
+}
+
+test "overspending shows until the month is over" {
+  activity = Activity { income: 0, allocated: [10], spent: [25] }
+  expect close_month(Balances { held: [0], unassigned: 10 }, activity)
+    == Balances { held: [-15], unassigned: 0 }
+}
