@@ -1,0 +1,45 @@
+// The old budget's file, as the household writes it. README.md describes each field.
+import json { Json }
+import time
+import unicode
+import ./ledger { Money }
+
+pub type Name = Text where is_name(it), "must be a name on one line, and can't be blank"
+
+fn is_name(text: Str) -> Bool {
+  not unicode.trim(text).is_empty() and not text.char_list().any(c => c.is_unsafe_to_print())
+}
+
+// What an envelope's money is for.
+pub table Kind | label: Str {
+  everyday     | "everyday spending"
+  savings      | "savings"
+  yearly_bill  | "yearly bills"
+}
+
+// `kind` has no default, so that a yearly bill can't pass as everyday money by an oversight.
+pub data Envelope { name: Name, kind: Kind, opening: Money = 0, category: Name? }
+
+pub type Spilled = leftover | overspending
+pub type Kept = Money where it >= 0, "can't be negative"
+
+pub data Spill { from: Name, into: Name, what: Spilled, above: Kept? }
+  where what is :leftover or above is none, "`above` is only for a leftover"
+
+pub data Income { date: time.Date, amount: Money, source: Text? }
+pub data Allocation { month: time.YearMonth, envelope: Name, amount: Money }
+pub data Purchase { date: time.Date, envelope: Name, amount: Money, payee: Text? }
+
+pub data OldFile {
+  opening_unassigned: Money = 0,
+  envelopes: List<Envelope>,
+  spills: List<Spill> = [],
+  income: List<Income> = [],
+  allocations: List<Allocation> = [],
+  purchases: List<Purchase> = [],
+}
+
+pub OldFile is Json
+
+// An unknown field is refused, since skipping a misspelled one would lose money.
+pub fn parse(source: [u8]) -> OldFile { json.decode_strict<OldFile>(source) }

@@ -1,0 +1,43 @@
+fn with_envelope(fields: Str) -> OldFile { parse(`{"envelopes": [{` + fields + `}]}`) }
+
+fn with_spill(fields: Str) -> OldFile {
+  parse(`{"envelopes": [], "spills": [{"from": "A", "into": "B", ` + fields + `}]}`)
+}
+
+test "amounts are read exactly, and a part of a cent is refused" {
+  food = `"name": "Food", "kind": "everyday", "opening": `
+  expect with_envelope(food + "12").envelopes[0].opening == 12
+  expect with_envelope(food + "-0.1").envelopes[0].opening == -0.10
+  expect with_envelope(food + each("0.005", "1e30")) fails json.Error {
+    path: "envelopes[0].opening",
+    ..,
+  }
+}
+
+test "an envelope has to say what it's for" {
+  expect with_envelope(`"name": "Tax"`) fails json.Error { .. }
+  expect with_envelope(`"name": "Tax", "kind": "yearly"`) fails json.Error { .. }
+}
+
+test "a name can't be blank or hold a control character" {
+  name = each(`""`, `" "`, `"a\nb"`, `"\u001b[2J"`)
+  expect with_envelope(`"kind": "everyday", "name": ` + name) fails json.Error {
+    path: "envelopes[0].name",
+    ..,
+  }
+}
+
+test "only a leftover has an amount to keep, which isn't negative" {
+  expect with_spill(`"what": "leftover", "above": 5`).spills[0].above == Kept.of(5)
+  expect with_spill(`"what": "leftover", "above": -5`) fails json.Error { .. }
+  expect with_spill(`"what": "overspending", "above": 5`) fails json.Error { .. }
+}
+
+test "a misspelled or repeated field is refused" {
+  expect parse(`{"envelopes": [], "purchaces": []}`) fails json.Error { .. }
+  expect parse(`{"envelopes": [], "purchases": [], "purchases": []}`) fails json.Error { .. }
+}
+
+test "a byte-order mark is skipped" {
+  expect parse(concat(["\u{feff}", `{"envelopes": []}`])) == OldFile { envelopes: [] }
+}
