@@ -1,0 +1,155 @@
+// Checks the old budget's file as a whole, and adds up its entries by month.
+import time { YearMonth }
+import unicode
+import ./ledger { Activity, Balances, Money }
+import ./old_file { Envelope, Income, OldFile }
+import ./old_rules { Overflow, Spill }
+
+// A purchase, with the position of its envelope in place of the name.
+pub data Purchase { date: time.Date, envelope: Size, amount: Money, payee: Text? }
+
+pub data Period { month: YearMonth, activity: Activity }
+
+pub data OldBudget {
+  envelopes: List<Envelope>,
+  spills: List<Spill>,
+  opening: Balances,
+  periods: List<Period>,  // every month from the first entry's to the last's, even an empty one
+  income: List<Income>,
+  purchases: List<Purchase>,
+}
+
+pub type Flaw =
+  | repeated_name(name: Text)
+  | unknown_envelope(name: Text, entry: Text)
+  | spills_into_itself(name: Text)
+  | too_much_money
+
+pub fn Flaw.message(self) -> Text {
+  match self {
+    :repeated_name(name) => "two envelopes are called \"{name}\""
+    :unknown_envelope(name, entry) => "{entry} names \"{name}\", which isn't one of the envelopes"
+    :spills_into_itself(name) => "\"{name}\" can't spill into itself"
+    :too_much_money => "the amounts add up to more than {max_turnover.text().with_commas()}"
+  }
+}
+
+// No figure in either app is more than a few times the sum of the file's amounts, so below this
+// limit they all fit in Money.
+const max_turnover: Money = 1_000_000_000_000_000
+
+fn check_turnover(file: OldFile) {
+  amounts = file.envelopes.map(envelope => envelope.opening)
+    + file.income.map(payment => payment.amount)
+    + file.allocations.map(allocation => allocation.amount)
+    + file.purchases.map(purchase => purchase.amount)
+    + file.spills.map(spill => Money(spill.above else 0))
+    + [file.opening_unassigned]
+
+  var room = max_turnover
+  for amount in amounts {
+    if not -room <= amount <= room { fail Flaw.too_much_money }
+    room -= amount.abs()
+  }
+}
+
+// Finds an envelope by its name, whatever its case and the spaces around it.
+type Directory { positions: Map<Text, Size> }
+
+fn Directory.new(envelopes: [Envelope]) -> Directory {
+  var positions = Map<Text, Size>()
+  for position, envelope in envelopes {
+    key = unicode.name_key(envelope.name)
+    if positions.has(key) { fail Flaw.repeated_name(envelope.name) }
+    positions[key] = position
+  }
+
+  Directory { positions }
+}
+
+// `entry` says what gave the name, for the message if it's unknown.
+fn Directory.find(self, name: Str, entry: Str) -> Size {
+  @positions.get(unicode.name_key(name)) else fail Flaw.unknown_envelope(name, entry)
+}
+
+fn resolve_spill(spill: old_file.Spill, directory: Directory) -> Spill {
+  from = directory.find(spill.from, "a spill")
+  into = directory.find(spill.into, "a spill")
+  if from == into { fail Flaw.spills_into_itself(spill.from) }
+  what: Overflow = match spill.what {
+    :leftover => :leftover(spill.above else 0)
+    :overspending => :overspending
+  }
+
+  Spill { from, into, what }
+}
+
+fn resolve_purchases(written: [old_file.Purchase], directory: Directory) -> List<Purchase> {
+  var purchases = List<Purchase>()
+  for purchase in written {
+    purchases.push(Purchase {
+      date: purchase.date,
+      envelope: directory.find(purchase.envelope, "a purchase on {purchase.date}"),
+      amount: purchase.amount,
+      payee: purchase.payee,
+    })
+  }
+
+  purchases
+}
+
+fn months_covered(file: OldFile) -> List<YearMonth> {
+  months = file.income.map(payment => payment.date.year_month())
+    + file.allocations.map(allocation => allocation.month)
+    + file.purchases.map(purchase => purchase.date.year_month())
+  first = months.min() else return []
+  first.through(months.max() else panic("a list with a least item has a greatest"))
+}
+
+fn add_up_by_month(file: OldFile, purchases: [Purchase], directory: Directory) -> List<Period> {
+  nothing = ledger.zeros(file.envelopes.size)
+  var periods = months_covered(file).map(month => {
+    Period { month, activity: Activity { income: 0, allocated: nothing, spent: nothing } }
+  })
+
+  first = periods.first()?.month else return []
+
+  for payment in file.income {
+    periods[first.months_until(payment.date.year_month())].activity.income += payment.amount
+  }
+
+  for allocation in file.allocations {
+    envelope = directory.find(allocation.envelope, "an allocation for {allocation.month}")
+    periods[first.months_until(allocation.month)].activity.allocated[envelope] += allocation.amount
+  }
+
+  for purchase in purchases {
+    at = first.months_until(purchase.date.year_month())
+    periods[at].activity.spent[purchase.envelope] += purchase.amount
+  }
+
+  periods
+}
+
+pub fn from_file(file: OldFile) -> OldBudget {
+  claim if succeeds {
+    result.purchases.map(purchase => (purchase.date, purchase.amount))
+      == file.purchases.map(purchase => (purchase.date, purchase.amount))
+  }
+
+  check_turnover(file)
+  directory = Directory(file.envelopes)
+  var spills = List<Spill>()
+  for spill in file.spills { spills.push(resolve_spill(spill, directory)) }
+
+  purchases = resolve_purchases(file.purchases, directory)
+  held = file.envelopes.map(envelope => envelope.opening)
+  OldBudget {
+    envelopes: file.envelopes,
+    spills,
+    opening: Balances { held, unassigned: file.opening_unassigned },
+    periods: add_up_by_month(file, purchases, directory),
+    income: file.income,
+    purchases,
+  }
+}

@@ -1,0 +1,59 @@
+// Reads a budget that has the envelopes Food and Tax, and these other fields.
+fn budget_with(fields: Str) -> OldBudget {
+  envelopes = `[{"name": "Food", "kind": "everyday"}, {"name": "Tax", "kind": "yearly_bill"}]`
+  from_file(old_file.parse(`{"envelopes": ` + envelopes + ", " + fields + `}`))
+}
+
+test "entries are added up by month, in any order, and an empty month is kept" {
+  budget = budget_with(
+    `"income": [{"date": "2026-01-15", "amount": 50}, {"date": "2026-01-01", "amount": 40}],`
+      + `"allocations": [{"month": "2026-01", "envelope": "Tax", "amount": 30},`
+      + `{"month": "2026-01", "envelope": " tax", "amount": 5}],`
+      + `"purchases": [{"date": "2026-01-31", "envelope": "FOOD", "amount": -2},`
+      + `{"date": "2025-11-30", "envelope": "Food", "amount": 7.25}]`
+  )
+  expect budget.periods.map(period => "{period.month}") == ["2025-11", "2025-12", "2026-01"]
+  expect budget.periods.map(period => period.activity) == [
+    Activity { income: 0, allocated: [0, 0], spent: [7.25, 0] },
+    Activity { income: 0, allocated: [0, 0], spent: [0, 0] },
+    Activity { income: 90, allocated: [0, 35], spent: [-2, 0] },
+  ]
+}
+
+test "a budget with no entries has no months" {
+  budget = budget_with(`"opening_unassigned": 12`)
+  expect budget.periods == [] and budget.opening == Balances { held: [0, 0], unassigned: 12 }
+}
+
+test "a spill has to join two different envelopes" {
+  expect budget_with(`"spills": [{"from": "Tax", "into": "Food", "what": "leftover"}]`).spills
+    == [Spill { from: 1, into: 0, what: :leftover(0) }]
+  expect budget_with(
+    `"spills": [{"from": "Tax", "into": "tax", "what": "leftover"}]`
+  ) fails :spills_into_itself("Tax")
+  expect budget_with(
+    `"spills": [{"from": "Tax", "into": "Fun", "what": "leftover"}]`
+  ) fails :unknown_envelope("Fun", "a spill")
+}
+
+test "an entry for an unknown envelope is refused" {
+  expect budget_with(
+    `"purchases": [{"date": "2026-01-31", "envelope": "Fod", "amount": 1}]`
+  ) fails :unknown_envelope("Fod", "a purchase on 2026-01-31")
+  expect budget_with(
+    `"allocations": [{"month": "2026-01", "envelope": "Fod", "amount": 1}]`
+  ) fails :unknown_envelope("Fod", "an allocation for 2026-01")
+}
+
+test "two envelopes can't share a name" {
+  envelopes = ["Food", "food "].map(name => Envelope { name, kind: :everyday, category: none })
+  expect from_file(OldFile { envelopes }) fails :repeated_name("food ")
+}
+
+test "amounts that might overflow are refused, even if they cancel out" {
+  payment = `"income": [{"date": "2026-01-01", "amount": 500000000000000}], "opening_unassigned": `
+  expect budget_with(payment + "-500000000000000").periods.size == 1
+  expect budget_with(
+    payment + each("-500000000000000.01", "-92233720368547758.08")
+  ) fails :too_much_money
+}
