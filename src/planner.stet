@@ -1,0 +1,120 @@
+// Combines envelopes until they fit the new app, and names the categories.
+import unicode
+import ./grouping { Grouping }
+import ./ledger { Money }
+import ./old_budget { OldBudget }
+import ./old_file { Kind }
+import ./old_rules { Spill }
+
+// Even with all the compatible envelopes combined, there would be `needed` categories.
+pub data TooFewCategories { allowed: Int, needed: Size }
+
+pub fn TooFewCategories.message(self) -> Text {
+  "this budget needs at least {@needed} categories, and the limit is {@allowed}: different kinds "
+    + "of money are never combined, and a category that you named is left as it is"
+}
+
+// Money that's set aside loses the most by being pooled, so it comes last.
+const merge_order: [Kind] = [:everyday, :savings, :yearly_bill]
+
+// How much money has passed through each envelope.
+fn turnovers(budget: OldBudget) -> List<Money> {
+  List.filled_by(budget.envelopes.size, envelope => {
+    budget.opening.held[envelope].abs() + budget.periods.sum(period => {
+      period.activity.allocated[envelope].abs() + period.activity.spent[envelope].abs()
+    })
+  })
+}
+
+fn may_merge(grouping: Grouping, category: Size, kind: Kind) -> Bool {
+  grouping.categories[category].kind == kind and grouping.categories[category].chosen_name is none
+}
+
+spec fn is_pair_of(grouping: Grouping, pair: (Size, Size), kind: Kind) -> Bool {
+  pair.0 != pair.1
+    and grouping.categories.get(pair.0)?.kind == kind
+    and grouping.categories.get(pair.1)?.kind == kind
+}
+
+// Two categories that a spill joins already share their money.
+fn joined_by_spill(grouping: Grouping, kind: Kind, spills: [Spill]) -> (Size, Size)? {
+  claim if result is some(pair) { is_pair_of(grouping, pair, kind) }
+
+  for spill in spills {
+    from = grouping.category_of[spill.from]
+    into = grouping.category_of[spill.into]
+    if from != into and may_merge(grouping, from, kind) and may_merge(grouping, into, kind) {
+      return (from, into)
+    }
+  }
+
+  none
+}
+
+// A tie goes to the category that's listed first.
+fn least_used(grouping: Grouping, kind: Kind, turnover: [Money]) -> (Size, Size)? {
+  claim if result is some(pair) { is_pair_of(grouping, pair, kind) }
+
+  var candidates = List<Size>()
+  for category in 0..grouping.categories.size {
+    if may_merge(grouping, category, kind) { candidates.push(category) }
+  }
+
+  used = grouping.combine(turnover)
+  least = try candidates.min_by(category => used[category])
+  others = candidates.filter(category => category != least)
+  (least, try others.min_by(category => used[category]))
+}
+
+// Makes no more merges than the limit calls for.
+pub fn fit(budget: OldBudget, max_categories: Int) -> Grouping {
+  claim if succeeds {
+    result.categories.size <= max_categories and result.envelopes == budget.envelopes
+  }
+
+  var grouping = Grouping.as_chosen(budget.envelopes)
+  turnover = turnovers(budget)
+  for kind in merge_order {
+    while grouping.categories.size > max_categories {
+      pair =
+        joined_by_spill(grouping, kind, budget.spills) else least_used(grouping, kind, turnover)
+      (first, second) = pair else break
+      grouping.merge(min(first, second), max(first, second))
+    }
+  }
+
+  needed = grouping.categories.size
+  if needed > max_categories { fail TooFewCategories { allowed: max_categories, needed } }
+  grouping
+}
+
+// The name that the household gave a category, or that its only envelope had.
+fn given_name(grouping: Grouping, category: Size) -> Text? {
+  if grouping.categories[category].chosen_name is some(name) { return name }
+  [only] = grouping.members(category) else return none
+  Text(grouping.envelopes[only].name)
+}
+
+fn joined_name(grouping: Grouping, category: Size) -> Text {
+  names = grouping.members(category).map(envelope => Text(grouping.envelopes[envelope].name))
+  if names.size <= 3 { names.join(" + ") } else { "{names[0]} + {names.size - 1} more" }
+}
+
+// Returns a different name for each category. A name that we make up gives way to a given one.
+pub fn name_categories(grouping: Grouping) -> List<Text> {
+  given = List.filled_by(grouping.categories.size, category => given_name(grouping, category))
+  var taken = Set.of(given.filter_map(name => unicode.name_key(try name)))
+  List.filled_by(given.size, category => {
+    given[category] else reserve_name(joined_name(grouping, category), edit taken)
+  })
+}
+
+fn reserve_name(wanted: Str, edit taken: Set<Text>) -> Text {
+  var name = Text(wanted), number = 1
+  while not taken.add(unicode.name_key(name)) {
+    number += 1
+    name = "{wanted} ({number})"
+  }
+
+  name
+}
