@@ -10,6 +10,6 @@ pub data Balances { held: List<Money>, unassigned: Money }
 pub data Activity { income: Money, allocated: List<Money>, spent: List<Money> }
   where allocated.size == spent.size
 
-pub fn Balances.total(self) -> Money { @held.sum() + @unassigned }
+pub spec fn total(balances: Balances) -> Money { balances.held.sum() + balances.unassigned }
 
 pub fn zeros(count: Size) -> List<Money> { List.filled(count, Money(0)) }

@@ -1,12 +1,27 @@
 // The new app's rules: nothing spills, and a category that ended last month overspent starts again
 // from zero, with its shortfall taken from unassigned money.
-import ./ledger { Activity, Balances, Money }
+import ./ledger { Activity, Balances, total }
+
+pub spec fn resets_shortfalls(opening: Balances, activity: Activity, closing: Balances) -> Bool {
+  activity.allocated.size == opening.held.size
+    and closing.held.size == opening.held.size
+    and closing.unassigned
+      == opening.unassigned
+        + activity.income
+        - activity.allocated.sum()
+        + opening.held.sum(balance => min(balance, 0))
+    and every category, held in closing.held {
+      held
+        == max(opening.held[category], 0) + activity.allocated[category] - activity.spent[category]
+    }
+}
 
 pub fn close_month(opening: Balances, activity: Activity) -> Balances {
   require activity.allocated.size == opening.held.size
 
   // Only income and purchases change the total, so a reset doesn't forgive a debt.
-  claim result.total() == opening.total() + activity.income - activity.spent.sum()
+  claim total(result) == total(opening) + activity.income - activity.spent.sum()
+  claim resets_shortfalls(opening, activity, result)
 
   held = List.filled_by(opening.held.size, category => {
     max(opening.held[category], 0) + activity.allocated[category] - activity.spent[category]

@@ -1,6 +1,6 @@
 // The old app's rules: every balance carries forward, even an overspent one, and at the end of a
 // month some envelopes spill into others.
-import ./ledger { Activity, Balances, Money }
+import ./ledger { Activity, Balances, Money, total }
 
 // What passes from one envelope to another.
 pub type Overflow =
@@ -18,6 +18,20 @@ pub spec fn gain(move: Move, envelope: Int) -> Money {
   received: Money = if move.into == envelope { move.amount } else { 0 }
   given: Money = if move.from == envelope { move.amount } else { 0 }
   received - given
+}
+
+// Each envelope ends the month with what it had, plus its allocation and spills, less its spending.
+pub spec fn carries_forward(opening: [Money], activity: Activity, month: OldMonth) -> Bool {
+  activity.allocated.size == opening.size
+    and month.closing.held.size == opening.size
+    and month.moves.all(move => move.from < opening.size and move.into < opening.size)
+    and every envelope, held in month.closing.held {
+      held
+        == opening[envelope]
+          + activity.allocated[envelope]
+          - activity.spent[envelope]
+          + month.moves.sum(move => gain(move, envelope))
+    }
 }
 
 fn Overflow.amount(self, balance: Money) -> Money {
@@ -51,7 +65,8 @@ pub fn close_month(opening: Balances, activity: Activity, spills: [Spill]) -> Ol
   require activity.allocated.size == opening.held.size
 
   // Only income and purchases change the total.
-  claim result.closing.total() == opening.total() + activity.income - activity.spent.sum()
+  claim total(result.closing) == total(opening) + activity.income - activity.spent.sum()
+  claim carries_forward(opening.held, activity, result)
 
   var held = List.filled_by(opening.held.size, envelope => {
     opening.held[envelope] + activity.allocated[envelope] - activity.spent[envelope]
