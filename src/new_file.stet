@@ -1,0 +1,115 @@
+// The new budget's history, as it's saved. README.md describes each field.
+import json { Json }
+import time
+import ./ledger { Money }
+import ./migration { Migration }
+import ./old_file { Income, Kind, OldFile }
+import ./rewrite
+import ./old_budget
+
+pub data Category { name: Text, kind: Kind, old_envelopes: List<Text>, opening: Money }
+
+pub data Line {
+  category: Text,
+  old_allocation: Money,
+  allocation: Money,
+  spent: Money,
+  balance: Money,
+}
+
+pub data Month {
+  month: time.YearMonth,
+  income: Money,
+  lines: List<Line>,
+  unassigned: Money,
+  total: Money,
+  old_total: Money,
+}
+
+pub data Purchase {
+  date: time.Date,
+  category: Text,
+  old_envelope: Text,
+  amount: Money,
+  payee: Text?,
+}
+
+pub data NewFile {
+  opening_unassigned: Money,
+  categories: List<Category>,
+  months: List<Month>,
+  income: List<Income>,
+  purchases: List<Purchase>,
+}
+
+pub NewFile is Json
+
+fn category_entry(migration: Migration, category: Size) -> Category {
+  Category {
+    name: migration.names[category],
+    kind: migration.grouping.categories[category].kind,
+    old_envelopes: migration.grouping.members(category).map(each => migration.envelope_name(each)),
+    opening: migration.history.new_opening.held[category],
+  }
+}
+
+fn month_entry(migration: Migration, month: rewrite.Month) -> Month {
+  claim result.lines.map(line => line.balance) == month.new_closing.held
+  claim result.unassigned == month.new_closing.unassigned
+  claim result.total == ledger.total(month.new_closing)
+  claim result.old_total == ledger.total(month.old_month.closing)
+
+  was = month.old_month.closing
+  now = month.new_closing
+  lines = List.filled_by(now.held.size, category => Line {
+    category: migration.names[category],
+    old_allocation: month.allocations[category].was,
+    allocation: month.allocations[category].now,
+    spent: month.new_activity.spent[category],
+    balance: now.held[category],
+  })
+
+  Month {
+    month: month.month,
+    income: month.new_activity.income,
+    lines,
+    unassigned: now.unassigned,
+    total: now.held.sum() + now.unassigned,
+    old_total: was.held.sum() + was.unassigned,
+  }
+}
+
+fn purchase_entry(migration: Migration, purchase: old_budget.Purchase) -> Purchase {
+  Purchase {
+    date: purchase.date,
+    category: migration.names[migration.grouping.category_of[purchase.envelope]],
+    old_envelope: migration.envelope_name(purchase.envelope),
+    amount: purchase.amount,
+    payee: purchase.payee,
+  }
+}
+
+pub fn convert(file: OldFile, max_categories: Int) -> NewFile {
+  claim if succeeds { result.categories.size <= max_categories }
+  claim if succeeds {
+    every month in result.months {
+      month.lines.sum(line => line.balance) + month.unassigned == month.total == month.old_total
+    }
+  }
+
+  claim if succeeds {
+    result.purchases.map(purchase => (purchase.date, purchase.amount))
+      == file.purchases.map(purchase => (purchase.date, purchase.amount))
+  }
+
+  moved = migration.migrate(file, max_categories)
+  NewFile {
+    opening_unassigned: moved.history.new_opening.unassigned,
+    categories: List.filled_by(moved.grouping.categories.size, at => category_entry(moved, at)),
+    months: moved.history.months.map(month => month_entry(moved, month)),
+    income: moved.budget.income,
+    purchases: moved.budget.purchases.map(purchase => purchase_entry(moved, purchase)),
+  }
+}
+
+pub fn NewFile.encode(self) -> Text { json.pretty(json.encode(self)) + "\n" }
