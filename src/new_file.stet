@@ -1,13 +1,20 @@
 // The new budget's history, as it's saved. README.md describes each field.
 import json { Json }
 import time
+import ./explain
 import ./ledger { Money }
 import ./migration { Migration }
 import ./old_file { Income, Kind, OldFile }
 import ./rewrite
 import ./old_budget
 
-pub data Category { name: Text, kind: Kind, old_envelopes: List<Text>, opening: Money }
+pub data Category {
+  name: Text,
+  kind: Kind,
+  old_envelopes: List<Text>,
+  opening: Money,
+  explanation: List<Text>,
+}
 
 pub data Line {
   category: Text,
@@ -15,6 +22,7 @@ pub data Line {
   allocation: Money,
   spent: Money,
   balance: Money,
+  explanation: List<Text>,
 }
 
 pub data Month {
@@ -50,6 +58,7 @@ fn category_entry(migration: Migration, category: Size) -> Category {
     kind: migration.grouping.categories[category].kind,
     old_envelopes: migration.grouping.members(category).map(each => migration.envelope_name(each)),
     opening: migration.history.new_opening.held[category],
+    explanation: explain.category(migration, category),
   }
 }
 
@@ -67,6 +76,7 @@ fn month_entry(migration: Migration, month: rewrite.Month) -> Month {
     allocation: month.allocations[category].now,
     spent: month.new_activity.spent[category],
     balance: now.held[category],
+    explanation: explain.line(migration, month, category),
   })
 
   Month {

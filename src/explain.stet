@@ -1,0 +1,85 @@
+// Says in plain sentences why each figure in the new budget differs from the old one's.
+import ./ledger { Money }
+import ./migration { Migration }
+import ./old_rules { Move }
+import ./rewrite { Adjustment, Allocation, Month }
+
+pub fn amount(money: Money) -> Text { money.text().with_commas() }
+
+// Shows what went into a combined figure, as in "Food 420.00 + Treats 60.00".
+fn breakdown(migration: Migration, members: [Size], amounts: [Money]) -> Text {
+  members.map(each => "{migration.envelope_name(each)} {amount(amounts[each])}").join(" + ")
+}
+
+// Says what a category was made from, unless it's just the old envelope.
+pub fn category(migration: Migration, at: Size) -> List<Text> {
+  members = migration.grouping.members(at)
+  if members is [only] {
+    old_name = migration.envelope_name(only)
+    if old_name == migration.names[at] { return [] }
+    return ["This is {old_name}, under the name that you chose."]
+  }
+
+  combined = migration.grouping.categories[at]
+  why = if combined.chosen_name is none { "to fit the limit" } else { "as you asked" }
+  [
+    "It combines {members.size} envelopes for {combined.kind.label}, {why}.",
+    "Its opening balance is {breakdown(migration, members, migration.budget.opening.held)}.",
+  ]
+}
+
+fn spill_reason(migration: Migration, move: Move) -> Text {
+  from = migration.envelope_name(move.from)
+  into = migration.envelope_name(move.into)
+  if move.amount > 0 {
+    "the old app spilled that much from {from} into {into}"
+  } else {
+    "the old app took that much from {into} to cover overspending in {from}"
+  }
+}
+
+const reset_reason = "the month began that much overspent. The old app carried that forward, but "
+  + "the new one has already taken it from unassigned money"
+
+fn adjustment(migration: Migration, change: Adjustment) -> Text {
+  direction = if change.amount < 0 { "less" } else { "more" }
+  reason: Text = match change.cause {
+    :reset => reset_reason
+    :spill(move) => spill_reason(migration, move)
+  }
+
+  "It gets {amount(change.amount.abs())} {direction} because {reason}."
+}
+
+fn allocation(migration: Migration, rewritten: Allocation) -> List<Text> {
+  Allocation { was, adjustments, now } = rewritten
+  if adjustments.is_empty() { return [] }
+
+  headline = if now == was {
+    "The allocation stays at {amount(was)}, since its changes cancel out."
+  } else {
+    "The allocation changes from {amount(was)} to {amount(now)}."
+  }
+
+  var sentences: List<Text> = [headline]
+  for change in adjustments { sentences.push(adjustment(migration, change)) }
+  if now < 0 {
+    sentences.push("An allocation below zero hands money back to unassigned.")
+  }
+
+  sentences
+}
+
+// Explains one category's figures for one month. It's empty if they're the old envelope's own.
+pub fn line(migration: Migration, month: Month, at: Size) -> List<Text> {
+  changes = allocation(migration, month.allocations[at])
+  members = migration.grouping.members(at)
+  if members.size == 1 { return changes }
+
+  ["The old allocation is {breakdown(migration, members, month.old_activity.allocated)}."]
+    + changes
+    + [
+      "Spending is {breakdown(migration, members, month.old_activity.spent)}.",
+      "The balance is {breakdown(migration, members, month.old_month.closing.held)}.",
+    ]
+}
