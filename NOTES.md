@@ -4,8 +4,8 @@
 1. **What is a spill?** The spec doesn't say whether leftovers or overspending spill, so a budget
    may have rules of both sorts. They run at the month's end, once each, in the order listed.
 2. **What if the old app spilled money out of a yearly bill?** That happened, so it's replayed and
-   isn't treated as a merge. The report points out each time that such money went to an everyday
-   envelope.
+   isn't treated as a merge. The report points out each time that such money went to an envelope of
+   another kind.
 3. **Which envelopes are compatible?** Those of the same kind: everyday, savings or yearly bill. So
    two yearly bills may share a category, but only when nothing else can be combined.
 4. **Who pays for a shortfall that the new app resets?** We assume that it's taken from unassigned

@@ -6,6 +6,7 @@ import ./ledger { Money }
 import ./migration { Migration }
 import ./old_file { Income, Kind, OldFile }
 import ./rewrite
+import ./notices
 import ./old_budget
 
 pub data Category {
@@ -48,6 +49,7 @@ pub data NewFile {
   months: List<Month>,
   income: List<Income>,
   purchases: List<Purchase>,
+  notices: List<Text>,
 }
 
 pub NewFile is Json
@@ -119,6 +121,7 @@ pub fn convert(file: OldFile, max_categories: Int) -> NewFile {
     months: moved.history.months.map(month => month_entry(moved, month)),
     income: moved.budget.income,
     purchases: moved.budget.purchases.map(purchase => purchase_entry(moved, purchase)),
+    notices: notices.list(moved),
   }
 }
 

@@ -1,0 +1,42 @@
+import time { YearMonth }
+import ./ledger { Money }
+import ./old_file { Allocation, Envelope, OldFile, Spill, Spilled }
+
+// The notices for one quiet month, which Food opens with `food` and Tax with 100.
+fn notices_for(food: Money, spills: [Spill]) -> List<Text> {
+  envelopes = [
+    Envelope { name: "Food", kind: :everyday, opening: food, category: none },
+    Envelope { name: "Tax", kind: :yearly_bill, opening: 100, category: none },
+    Envelope { name: "Insurance", kind: :yearly_bill, category: none },
+  ]
+  nothing = Allocation { month: YearMonth { year: 2026, month: 3 }, envelope: "Food", amount: 0 }
+  list(migration.migrate(OldFile { envelopes, spills, allocations: [nothing] }, 2))
+}
+
+fn spill(from: old_file.Name, into: old_file.Name, what: Spilled) -> Spill {
+  Spill { from, into, what, above: none }
+}
+
+test "money that left a yearly bill is pointed out, whichever way it spilled" {
+  expect notices_for(-30, [spill("Food", "Tax", :overspending)]) == [
+    "In 2026-03 the old app moved 30.00 from the yearly bill Tax to Food. The history keeps that "
+      + "move, so check that the bill is still covered.",
+    "Overspending in Food will no longer spill into Tax. From now on, move that money yourself.",
+  ]
+  expect notices_for(0, [spill("Tax", "Food", :leftover)])[0]
+    .starts_with("In 2026-03 the old app moved 100.00 from the yearly bill Tax to Food.")
+}
+
+test "money that went to a yearly bill is no cause for concern" {
+  expect notices_for(30, [spill("Food", "Tax", :leftover)])
+    == ["A leftover in Food will no longer spill into Tax. From now on, move that money yourself."]
+  expect notices_for(30, [spill("Tax", "Insurance", :leftover)]) == []
+}
+
+test "a shortfall in the last month comes with advice for the next" {
+  expect notices_for(-0.01, []) == [
+    "Food ends 0.01 overspent. Next month the new app will take that from unassigned money, so "
+      + "allocate that much less than usual to stay as you were.",
+  ]
+  expect notices_for(0, []) == []
+}
