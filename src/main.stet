@@ -1,4 +1,4 @@
-// The command: reads the old budget, and saves the new one.
+// The command: reads the old budget, saves the new one and prints the report.
 import cli
 import io
 import json
@@ -8,6 +8,7 @@ import ./new_file
 import ./old_budget { Flaw }
 import ./old_file
 import ./planner { TooFewCategories }
+import ./report
 
 // Moves an envelope budget to an app that resets shortfalls and allows fewer categories.
 data Options {
@@ -60,6 +61,10 @@ fn run(options: Options) {
   new_budget = convert(source, options.max_categories)
   if options.out is some(out) {
     save(out.path(), options.old_budget.path(), new_budget.encode())
+  }
+
+  io.with_stdout(print => print(report.render(new_budget))) catch e {
+    fail failure(:not_written, "the report is incomplete: {e}")
   }
 }
 

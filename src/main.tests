@@ -4,6 +4,7 @@ import server/scenarios {
 }
 
 const pension: Str = embed "../examples/pension.json"
+const pension_report: Str = embed "../examples/pension-report.txt"
 
 fn with_tool(scene: fn()) {
   scenarios.run(main, autostart: false, files: [("old.json", pension)], scene)
@@ -22,6 +23,26 @@ test "the example is saved with its new allocations" with scenarios {
     expect saved.months[1].lines.map(line => line.allocation) == [453.75, 134.70, 106.25, 150, 60]
     expect saved.months.map(month => month.total) == [2384.95, 2170.10]
     expect read_file("old.json") == pension
+  })
+}
+
+test "the example's report is printed, whether or not it's saved" with scenarios {
+  options = each("", " --out new.json")
+  with_tool(() => {
+    expect run_command("old.json -n 5{options}") == CommandResult { stdout: pension_report }
+    expect (read_file("new.json") is none) == options.is_empty()
+  })
+}
+
+test "a budget with no history has only its categories" with scenarios {
+  with_tool(() => {
+    write_file("empty.json", `{"envelopes": [], "opening_unassigned": 1234.5}`)
+    expect run_command("empty.json -n 1").stdout.lines() == [
+      "The new categories",
+      "==================",
+      "Category    For  Opening balance",
+      "Unassigned              1,234.50",
+    ]
   })
 }
 
