@@ -95,3 +95,12 @@ test "whatever fails, the new budget is whole or absent" with scenarios {
 test "two runs that save to one file act as if one came after the other" with scenarios {
   with_tool(() => check_concurrent("old.json -n 5 -o new.json", "old.json -n 3 -o new.json"))
 }
+
+// Changes one byte of the example, or cuts it short there.
+test "a damaged file is moved or refused, and never causes a panic" (position: u16, new_byte: u8?) {
+  var source = copy pension.bytes
+  at = Int(position) % source.size
+  if new_byte is some(byte) { source[at] = byte } else { source.truncate(at) }
+  moved = convert(source, 4) catch Failure { .. } { return }
+  expect moved.purchases.size == 8
+}

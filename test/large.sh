@@ -1,0 +1,47 @@
+#!/bin/sh
+# Runs budgets that are far larger than a household's through the built program, $PROGRAM.
+set -eu
+
+# Fails unless the report has this many months, and the two totals agree in each.
+expect_months() {
+  awk -v expected="$1" '
+    /^Total, new app/ { total = $NF }
+    /^Total, old app/ { months++; if ($NF != total) differs = 1 }
+    END { exit differs || months != expected }
+  ' report.txt
+}
+
+# Fifty years, with 200 envelopes, 100 spills, and 120,000 each of allocations and purchases.
+awk 'BEGIN {
+  split("everyday savings yearly_bill", kinds, " ")
+  printf "{\"envelopes\": ["
+  for (e = 0; e < 200; e++)
+    printf "%s{\"name\": \"E%d\", \"kind\": \"%s\"}", e ? "," : "", e, kinds[e % 3 + 1]
+  printf "], \"spills\": ["
+  for (e = 0; e < 100; e++)
+    printf "%s{\"from\": \"E%d\", \"into\": \"E%d\", \"what\": \"%s\"}", e ? "," : "",
+      e, 100 + e * 7 % 100, e % 2 ? "leftover" : "overspending"
+  printf "], \"allocations\": ["
+  for (i = 0; i < 120000; i++)
+    printf "%s{\"month\": \"%d-%02d\", \"envelope\": \"E%d\", \"amount\": 50}", i ? "," : "",
+      1976 + int(i / 2400), int(i / 200) % 12 + 1, i % 200
+  printf "], \"purchases\": ["
+  for (i = 0; i < 120000; i++)
+    printf "%s{\"date\": \"%d-%02d-15\", \"envelope\": \"E%d\", \"amount\": %d.%02d}", i ? "," : "",
+      1976 + int(i / 2400), int(i / 200) % 12 + 1, i % 200, i * 31 % 101, i % 100
+  print "]}"
+}' > old.json
+"$PROGRAM" old.json --max-categories 40 --out new.json > report.txt
+expect_months 600
+[ "$(grep -c '"old_envelope":' new.json)" = 120000 ]
+[ "$(grep -c '"old_envelopes":' new.json)" = 40 ]
+
+# The longest history that dates allow, with the most money that a file may hold.
+cat > old.json <<'END'
+{"envelopes": [{"name": "Food", "kind": "everyday"}],
+ "purchases": [{"date": "0000-01-01", "envelope": "Food", "amount": 999999999999999.99},
+               {"date": "9999-12-31", "envelope": "Food", "amount": 0.01}]}
+END
+"$PROGRAM" old.json --max-categories 1 > report.txt
+expect_months 120000
+grep -qF 'Food ends 1,000,000,000,000,000.00 overspent' report.txt
