@@ -10,6 +10,9 @@ import ./old_file
 import ./planner { TooFewCategories }
 import ./report
 
+// `save` is the only code that changes a file.
+claim never uses files except [files.read, save]
+
 // Moves an envelope budget to an app that resets shortfalls and allows fewer categories.
 data Options {
   old_budget: cli.File,

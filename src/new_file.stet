@@ -66,6 +66,10 @@ fn category_entry(migration: Migration, category: Size) -> Category {
 
 fn month_entry(migration: Migration, month: rewrite.Month) -> Month {
   claim result.lines.map(line => line.balance) == month.new_closing.held
+  claim every category, line in result.lines {
+    line.allocation == month.new_activity.allocated[category]
+  }
+
   claim result.unassigned == month.new_closing.unassigned
   claim result.total == ledger.total(month.new_closing)
   claim result.old_total == ledger.total(month.old_month.closing)
@@ -75,7 +79,7 @@ fn month_entry(migration: Migration, month: rewrite.Month) -> Month {
   lines = List.filled_by(now.held.size, category => Line {
     category: migration.names[category],
     old_allocation: month.allocations[category].was,
-    allocation: month.allocations[category].now,
+    allocation: month.new_activity.allocated[category],
     spent: month.new_activity.spent[category],
     balance: now.held[category],
     explanation: explain.line(migration, month, category),
