@@ -1,4 +1,4 @@
-// Lemmas about a category's share of the envelopes' amounts. Both swap the order of two sums.
+// Lemmas about a category's share of the envelopes' amounts.
 part of rewrite
 
 spec fn category_gain(category_of: [Size], move: Move, category: Int) -> Money {
@@ -34,11 +34,6 @@ proof fn shares_add_up(category_of: [Size], amounts: [Money], combined: [Money])
       == categories.sum(category => cents_in(category_of, category, envelope, amounts[envelope]))
   } by {
     sum_of_one(combined.size, category_of[envelope], amounts[envelope].units)
-  }
-
-  prove every category in categories {
-    combined[category].units
-      == envelopes.sum(envelope => cents_in(category_of, category, envelope, amounts[envelope]))
   }
 
   sum_by_rows_or_columns(
@@ -80,13 +75,6 @@ proof fn shares_carry_forward(
       == category_gain(category_of, move, category).units
   } by {
     gains_add_up(category_of, move, category)
-  }
-
-  prove every envelope in envelopes {
-    cents_in(category_of, category, envelope, month.moves.sum(move => gain(move, envelope)))
-      == month.moves.sum(move => cents_in(category_of, category, envelope, gain(move, envelope)))
-  } by {
-    cases category_of.get(envelope) == category
   }
 
   sum_by_rows_or_columns(
