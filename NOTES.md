@@ -23,3 +23,19 @@
 5. The new budget has no more categories than the new app allows.
 6. Every figure that changed is explained, and the explanation adds up.
 7. Our old budget's file is never changed, and we never get half of a new one.
+
+## Other rules
+- The history covers every month from the earliest entry's to the latest's, including empty ones.
+  Entries may come in any order.
+- A negative opening balance is a shortfall, which the new app resets in the first month.
+- Unassigned money may be negative in either app.
+- An overspending spill moves the whole shortfall, even if that overspends the other envelope.
+- Names are compared without regard to case or the spaces around them. A name can't be blank or hold
+  a control character, two envelopes can't share one, and an envelope can't spill into itself.
+- An unknown field, or an amount with a part of a cent, is refused.
+- So that no figure can overflow, a file's amounts, taken without their signs, may add up to at most
+  1,000,000,000,000,000.00.
+- When envelopes tie for least used, the ones that are listed first are combined.
+- A combined category is called "A + B + C", or "A + 3 more" if it has over three envelopes. If that
+  name is taken, it gets a number, as in "A + B (2)".
+- `--out` replaces an existing file, unless it's the old budget. It's saved before the report prints.
