@@ -1,71 +1,20 @@
 // Checks the saved file against a slow model of both apps. The model works in cents, by name, from
 // the entries in the two files, and calls none of the program's code.
-import ./old_file { Name, Spilled }
+import ./grouping { MixedKinds }
+import ./old_file { Envelope, Name }
 import ./planner { TooFewCategories }
+import ./samples { Limit, Sample }
 
-type Slot = Int where 0 <= it < 5
-type MonthNumber = Int where 0 <= it < 4
-type Cents = Int where -300 <= it <= 900
-type Limit = Int where 1 <= it <= 6
+// The samples' names are all ASCII.
+fn key(name: Str) -> Text { name.trim().lower_ascii() }
 
-data Setup { kind: Kind, opening: Cents }
-
-type Entry =
-  | income(MonthNumber, Cents)
-  | allocation(MonthNumber, Slot, Cents)
-  | purchase(MonthNumber, Slot, Cents)
-  | spill(Slot, Slot, Spilled, u8)
-
-const names: List<Name> = ["A", "B", "C", "D", "E"]
-
-// The months run over a new year.
-fn date_in(month: MonthNumber) -> time.Date {
-  time.Date { year: 2025, month: 11, day: 30 }.plus_months(month) else panic("that's a date")
-}
-
-fn build_file(setups: [Setup], entries: [Entry], unassigned: Cents, scale: Int) -> OldFile {
-  var file = OldFile { opening_unassigned: Money.units(unassigned * scale), envelopes: [] }
-  for at, setup in setups {
-    opening = Money.units(setup.opening * scale)
-    file.envelopes.push(old_file.Envelope {
-      name: names[at],
-      kind: setup.kind,
-      opening,
-      category: none,
-    })
-  }
-
-  for entry in entries {
-    match entry {
-      :income(month, cents) => file.income.push(Income {
-        date: date_in(month),
-        amount: Money.units(cents * scale),
-        source: none,
-      })
-      :allocation(month, slot, cents) => file.allocations.push(old_file.Allocation {
-        month: date_in(month).year_month(),
-        envelope: names[slot],
-        amount: Money.units(cents * scale),
-      })
-      :purchase(month, slot, cents) => file.purchases.push(old_file.Purchase {
-        date: date_in(month),
-        envelope: names[slot],
-        amount: Money.units(cents * scale),
-        payee: "shop {cents}",
-      })
-      :spill(from, into, what, kept) => if from != into {
-        above = if what is :leftover { old_file.Kept.of(Money.units(kept)) } else { none }
-        file.spills.push(old_file.Spill { from: names[from], into: names[into], what, above })
-      }
-    }
-  }
-
-  file
+fn lists(category: Category, name: Str) -> Bool {
+  category.old_envelopes.any(member => key(member) == key(name))
 }
 
 data App { held: Map<Text, Int>, unassigned: Int }
 
-fn App.add(edit self, name: Str, cents: Int) { @held.get_or_insert(name, 0) += cents }
+fn App.add(edit self, name: Str, cents: Int) { @held.get_or_insert(key(name), 0) += cents }
 
 fn App.allocate(edit self, name: Str, cents: Int) {
   @add(name, cents)
@@ -78,7 +27,10 @@ fn App.receive(edit self, income: [Income], month: time.YearMonth) {
   }
 }
 
-fn App.balance(self, name: Str) -> Int { @held.get(name) else panic("that name is in the budget") }
+fn App.balance(self, name: Str) -> Int {
+  @held.get(key(name)) else panic("that name is in the budget")
+}
+
 fn App.total(self) -> Int { @held.values().sum() + @unassigned }
 
 fn play_old_month(edit app: App, file: OldFile, month: time.YearMonth) {
@@ -121,27 +73,49 @@ fn explained_change(line: Line) -> Money {
   })
 }
 
+// The envelopes that the file itself puts together, each under the name that they share.
+fn groups_in(file: OldFile) -> List<List<Envelope>> {
+  file.envelopes.group_by(envelope => key(envelope.category else envelope.name)).values()
+}
+
+fn is_chosen(group: [Envelope]) -> Bool { group.any(envelope => envelope.category is not none) }
+
 fn check_categories(file: OldFile, saved: NewFile, limit: Int) {
-  expect saved.categories.size == min(limit, file.envelopes.size)
+  expect saved.categories.size == min(limit, groups_in(file).size)
+  expect Set.of(saved.categories.map(category => key(category.name))).size == saved.categories.size
+  expect saved.categories.flat_map(category => category.old_envelopes).sorted()
+    == file.envelopes.map(envelope => Text(envelope.name)).sorted()
   for envelope in file.envelopes {
     homes = saved.categories.filter(category => category.old_envelopes.has(envelope.name))
     expect homes.map(category => category.kind) == [envelope.kind]
   }
+
+  // A category that the household chose has that name, and just the envelopes that asked for it.
+  for group in groups_in(file) {
+    chosen = group.filter_map(envelope => envelope.category).first() else continue
+    named = saved.categories.filter(category => category.name == chosen)
+    expect named.map(category => category.old_envelopes) == [group.map(each => Text(each.name))]
+  }
 }
 
-fn check_purchases(file: OldFile, saved: NewFile) {
-  expect saved.purchases.map(entry => (entry.date, entry.old_envelope, entry.amount, entry.payee))
-    == file.purchases.map(entry => (entry.date, Text(entry.envelope), entry.amount, entry.payee))
+fn check_entries(file: OldFile, saved: NewFile) {
+  expect saved.income == file.income
+  expect saved.purchases.map(each => (each.date, key(each.old_envelope), each.amount, each.payee))
+    == file.purchases.map(each => (each.date, key(each.envelope), each.amount, each.payee))
+  for purchase in saved.purchases {
+    homes = saved.categories.filter(category => category.old_envelopes.has(purchase.old_envelope))
+    expect homes.map(category => category.name) == [purchase.category]
+  }
 }
 
 fn check_months(file: OldFile, saved: NewFile) {
   var old_app = App {
-    held: Map.of(file.envelopes, envelope => (Text(envelope.name), envelope.opening.units)),
+    held: Map.of(file.envelopes, envelope => (key(envelope.name), envelope.opening.units)),
     unassigned: file.opening_unassigned.units,
   }
 
   var new_app = App {
-    held: Map.of(saved.categories, category => (category.name, category.opening.units)),
+    held: Map.of(saved.categories, category => (key(category.name), category.opening.units)),
     unassigned: saved.opening_unassigned.units,
   }
 
@@ -149,6 +123,10 @@ fn check_months(file: OldFile, saved: NewFile) {
     play_old_month(edit old_app, file, month.month)
     play_new_month(edit new_app, saved, month)
     expect new_app.total() == old_app.total() and month.total.units == old_app.total()
+    expect month.old_total.units == old_app.total()
+    expect month.income
+      == file.income.filter(each => each.date.year_month() == month.month).sum(each => each.amount)
+    expect month.lines.map(line => line.category) == saved.categories.map(category => category.name)
     expect new_app.unassigned == old_app.unassigned and month.unassigned.units == old_app.unassigned
 
     for at, category in saved.categories {
@@ -158,11 +136,13 @@ fn check_months(file: OldFile, saved: NewFile) {
       expect line.balance.units == members.sum(name => old_app.balance(name))
       expect line.old_allocation
         == file.allocations
-          .filter(entry => entry.month == month.month and members.has(entry.envelope))
+          .filter(entry => entry.month == month.month and lists(category, entry.envelope))
           .sum(entry => entry.amount)
       expect line.spent
         == file.purchases
-          .filter(entry => entry.date.year_month() == month.month and members.has(entry.envelope))
+          .filter(
+            entry => entry.date.year_month() == month.month and lists(category, entry.envelope)
+          )
           .sum(entry => entry.amount)
       expect line.allocation == line.old_allocation + explained_change(line)
       if members.size > 1 { expect not line.explanation.is_empty() }
@@ -180,17 +160,15 @@ fn check_months(file: OldFile, saved: NewFile) {
   expect file.allocations.all(entry => saved.months.any(month => month.month == entry.month))
 }
 
-test "the saved budget, played in a model of the new app, matches a model of the old" (
-  setups: [Setup; 5],
-  entries: List<Entry>,
-  unassigned: Cents,
-  limit: Limit,
-  is_huge: Bool,
-) {
-  // A huge budget can come close to the most money that a file may hold.
-  scale = if is_huge { 100_000_000_000_000 / (entries.size + 7) } else { 1 }
-  file = build_file(setups, entries, unassigned, scale)
-  needed = Set.of(setups.map(setup => setup.kind)).size
+fn check_conversion(file: OldFile, limit: Int) {
+  groups = groups_in(file)
+  if groups.any(group => group.any(envelope => envelope.kind != group[0].kind)) {
+    expect convert(file, limit) fails MixedKinds { .. }
+    return
+  }
+
+  free_kinds = groups.filter(group => not is_chosen(group)).map(group => group[0].kind)
+  needed = groups.count(is_chosen) + Set.of(free_kinds).size
   if limit < needed {
     expect convert(file, limit) fails TooFewCategories { allowed: limit, needed }
     return
@@ -198,6 +176,33 @@ test "the saved budget, played in a model of the new app, matches a model of the
 
   saved = json.decode_strict<NewFile>(convert(file, limit).encode())
   check_categories(file, saved, limit)
-  check_purchases(file, saved)
+  check_entries(file, saved)
   check_months(file, saved)
+}
+
+test "the saved budget, played in a model of the new app, matches a model of the old" (
+  sample: Sample,
+  limit: Limit,
+) {
+  check_conversion(sample.file(), limit)
+}
+
+// Generated budgets seldom make two names clash, so this tries every way that a few names can.
+test "a yearly bill's category never shares its name with everyday money" {
+  chosen: List<Name?> = [none, "a + b", "A + B (2)", "A"]
+  bills = [each("Tax", "A + B "), each("Rates", "a + b (2)")]
+  envelopes = [
+    Envelope { name: "A", kind: :everyday, opening: 1, category: each(chosen) },
+    Envelope { name: "B", kind: :everyday, opening: 20, category: none },
+    Envelope { name: bills[0], kind: :yearly_bill, opening: 300, category: each(chosen) },
+    Envelope { name: bills[1], kind: :yearly_bill, opening: 4000, category: each(chosen) },
+  ]
+  purchases = envelopes.map(envelope => old_file.Purchase {
+    date: time.Date { year: 2026, month: 1, day: 31 },
+    envelope: envelope.name,
+    amount: 5,
+    payee: none,
+  })
+
+  check_conversion(OldFile { envelopes, purchases }, each(1..=4))
 }

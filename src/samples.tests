@@ -1,0 +1,91 @@
+// Small budgets for generated tests. They have few names and months, so that entries often meet.
+import time
+import ./ledger { Money }
+import ./old_file { Allocation, Envelope, Income, Kept, Kind, Name, OldFile, Purchase, Spilled }
+
+pub type Slot = Int where 0 <= it < 5
+pub type MonthNumber = Int where 0 <= it < 4
+pub type Cents = Int where -300 <= it <= 900
+pub type Limit = Int where 1 <= it <= 6
+
+// Most of these names are also what the program would call a combined category.
+const plain_names: List<Name> = ["A", "B", "C", "D", "E"]
+const awkward_names: List<Name> = ["A", "B", "a + b", "A + B (2)", "A + 3 more"]
+const category_names: List<Name> = ["A + B", " a", "A + 3 more", "Bills", "BILLS ", "B + C", "E"]
+
+pub data Setup { kind: Kind, opening: Cents, has_awkward_name: Bool }
+pub type CategoryName = Int where 0 <= it < 7
+pub type Choices = List<(Slot, CategoryName)> where it.size <= 3
+
+pub type Entry =
+  | income(MonthNumber, Cents)
+  | allocation(MonthNumber, Slot, Cents)
+  | purchase(MonthNumber, Slot, Cents)
+  | spill(Slot, Slot, Spilled, u8)
+
+pub data Sample {
+  setups: [Setup; 5],
+  choices: Choices,  // the envelopes that are given a `category`
+  entries: List<Entry>,
+  unassigned: Cents,
+  is_huge: Bool,  // a huge budget can come close to the most money that a file may hold
+}
+
+// The months run over a new year.
+fn date_in(month: MonthNumber) -> time.Date {
+  time.Date { year: 2025, month: 11, day: 30 }.plus_months(month) else panic("that's a date")
+}
+
+fn Sample.money(self, cents: Int) -> Money {
+  Money.units(if @is_huge { cents * (100_000_000_000_000 / (@entries.size + 7)) } else { cents })
+}
+
+fn Sample.name(self, slot: Slot) -> Name {
+  if @setups[slot].has_awkward_name { awkward_names[slot] } else { plain_names[slot] }
+}
+
+// Every third entry spells its envelope's name in another way.
+fn Sample.spelling(self, slot: Slot, entry: Size) -> Name {
+  if entry % 3 == 2 { " {@name(slot).lower_ascii()} " } else { @name(slot) }
+}
+
+pub fn Sample.file(self) -> OldFile {
+  var file = OldFile { opening_unassigned: @money(@unassigned), envelopes: [] }
+  for slot, setup in @setups {
+    opening = @money(setup.opening)
+    file.envelopes.push(Envelope { name: @name(slot), kind: setup.kind, opening, category: none })
+  }
+
+  for (slot, name) in @choices { file.envelopes[slot].category = category_names[name] }
+
+  for at, entry in @entries {
+    match entry {
+      :income(month, cents) => file.income.push(Income {
+        date: date_in(month),
+        amount: @money(cents),
+        source: "pension {cents}",
+      })
+      :allocation(month, slot, cents) => file.allocations.push(Allocation {
+        month: date_in(month).year_month(),
+        envelope: @spelling(slot, at),
+        amount: @money(cents),
+      })
+      :purchase(month, slot, cents) => file.purchases.push(Purchase {
+        date: date_in(month),
+        envelope: @spelling(slot, at),
+        amount: @money(cents),
+        payee: "shop {cents}",
+      })
+      :spill(from, into, what, kept) => if from != into {
+        file.spills.push(old_file.Spill {
+          from: @spelling(from, at),
+          into: @spelling(into, at + 1),
+          what,
+          above: if what is :leftover { Kept.of(Money.units(kept)) } else { none },
+        })
+      }
+    }
+  }
+
+  file
+}
