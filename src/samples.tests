@@ -89,3 +89,9 @@ pub fn Sample.file(self) -> OldFile {
 
   file
 }
+
+// Writes an amount as people should see it, as in -1,234.50, with none of the program's code.
+pub fn written(cents: Int) -> Text {
+  sign = if cents < 0 { "-" } else { "" }
+  "{sign}{(cents.abs() / 100).with_commas()}.{(cents.abs() % 100).zero_pad(2)}"
+}
