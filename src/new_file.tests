@@ -1,15 +1,19 @@
 // Checks the saved file against a slow model of both apps. The model works in cents, by name, from
 // the entries in the two files, and calls none of the program's code.
 import ./grouping { MixedKinds }
-import ./old_file { Envelope, Name }
+import ./old_file { Envelope, Name, Spilled }
 import ./planner { TooFewCategories }
-import ./samples { Limit, Sample }
+import ./samples { Limit, Sample, written }
 
 // The samples' names are all ASCII.
 fn key(name: Str) -> Text { name.trim().lower_ascii() }
 
 fn lists(category: Category, name: Str) -> Bool {
   category.old_envelopes.any(member => key(member) == key(name))
+}
+
+fn envelope_called(file: OldFile, name: Str) -> Envelope {
+  file.envelopes.first_where(each => key(each.name) == key(name)) else panic("that's an envelope")
 }
 
 data App { held: Map<Text, Int>, unassigned: Int }
@@ -33,7 +37,10 @@ fn App.balance(self, name: Str) -> Int {
 
 fn App.total(self) -> Int { @held.values().sum() + @unassigned }
 
-fn play_old_month(edit app: App, file: OldFile, month: time.YearMonth) {
+// Money that a spill took from one envelope and gave to another.
+data Transfer { giver: Text, receiver: Text, cents: Int, what: Spilled }
+
+fn play_old_month(edit app: App, file: OldFile, month: time.YearMonth) -> List<Transfer> {
   app.receive(file.income, month)
   for entry in file.allocations {
     if entry.month == month { app.allocate(entry.envelope, entry.amount.units) }
@@ -43,13 +50,20 @@ fn play_old_month(edit app: App, file: OldFile, month: time.YearMonth) {
     if entry.date.year_month() == month { app.add(entry.envelope, -entry.amount.units) }
   }
 
+  var transfers = List<Transfer>()
   for spill in file.spills {
     excess = app.balance(spill.from) - Money(spill.above else 0).units
     if (spill.what is :leftover and excess > 0) or (spill.what is :overspending and excess < 0) {
       app.add(spill.from, -excess)
       app.add(spill.into, excess)
+      (from, into) =
+        (envelope_called(file, spill.from).name, envelope_called(file, spill.into).name)
+      (giver, receiver) = if excess > 0 { (from, into) } else { (into, from) }
+      transfers.push(Transfer { giver, receiver, cents: excess.abs(), what: spill.what })
     }
   }
+
+  transfers
 }
 
 fn play_new_month(edit app: App, saved: NewFile, month: Month) {
@@ -71,6 +85,101 @@ fn explained_change(line: Line) -> Money {
     change = Money.read(figure.replace(",", "")) else panic("that's an amount")
     if direction == "less" { -change } else { change }
   })
+}
+
+// Each of a category's envelopes with its figure, as in "A 1.00 + B 2.00".
+fn parts(category: Category, cents: fn(Str) -> Int) -> Text {
+  category.old_envelopes.map(name => "{name} {written(cents(name))}").join(" + ")
+}
+
+// A changed allocation is stated, with each reset and spill that changed it, and no other.
+fn check_reasons(category: Category, line: Line, opening: Int, transfers: [Transfer]) {
+  var reasons = List<Text>()
+  if opening < 0 {
+    reasons.push("It gets {written(-opening)} less because the month began")
+  }
+
+  for transfer in transfers {
+    Transfer { giver, receiver, cents, what } = transfer
+    if lists(category, giver) == lists(category, receiver) { continue }
+    direction = if lists(category, giver) { "less" } else { "more" }
+    reason = match what {
+      :leftover => "spilled that much from {giver} into {receiver}."
+      :overspending => "took that much from {giver} to cover overspending in {receiver}."
+    }
+
+    reasons.push("It gets {written(cents)} {direction} because the old app {reason}")
+  }
+
+  given = line.explanation.filter(sentence => sentence.starts_with("It gets"))
+  expect given.size == reasons.size
+  for at, reason in reasons { expect given[at].starts_with(reason) }
+
+  (was, now) = (written(line.old_allocation.units), written(line.allocation.units))
+  expect line.explanation.has("The allocation changes from {was} to {now}.") == (was != now)
+  expect line.explanation.any(sentence => sentence.starts_with("An allocation below zero"))
+    == (line.allocation < 0 and not reasons.is_empty())
+  expect line.explanation.is_empty() == (reasons.is_empty() and category.old_envelopes.size == 1)
+}
+
+// A combined category's figures are broken down by envelope.
+fn check_parts(file: OldFile, month: time.YearMonth, category: Category, line: Line, old_app: App) {
+  if category.old_envelopes.size == 1 { return }
+  opening = parts(category, name => envelope_called(file, name).opening.units)
+  allocated = parts(category, name => {
+    file.allocations
+      .filter(entry => entry.month == month and key(entry.envelope) == key(name))
+      .sum(entry => entry.amount.units)
+  })
+
+  spent = parts(category, name => {
+    file.purchases
+      .filter(entry => entry.date.year_month() == month and key(entry.envelope) == key(name))
+      .sum(entry => entry.amount.units)
+  })
+
+  expect category.explanation.has("Its opening balance is {opening}.")
+  expect line.explanation.has("The old allocation is {allocated}.")
+  expect line.explanation.has("Spending is {spent}.")
+  expect line.explanation.has("The balance is {parts(category, name => old_app.balance(name))}.")
+}
+
+fn bill_notices(file: OldFile, month: time.YearMonth, transfers: [Transfer]) -> List<Text> {
+  transfers.filter_map(transfer => {
+    if envelope_called(file, transfer.giver).kind != :yearly_bill { return none }
+    if envelope_called(file, transfer.receiver).kind == :yearly_bill { return none }
+    "In {month} the old app moved {written(transfer.cents)} from the yearly bill {transfer.giver} "
+      + "to {transfer.receiver}."
+  })
+}
+
+// After those about bills, there's a notice for each last shortfall and each spill that ends.
+fn check_notices(file: OldFile, saved: NewFile, about_bills: [Text], new_app: App) {
+  var notices = copy about_bills
+  for category in saved.categories {
+    held = new_app.balance(category.name)
+    if held < 0 {
+      notices.push("{category.name} ends {written(-held)} overspent.")
+    }
+  }
+
+  for spill in file.spills {
+    if saved.categories.any(each => lists(each, spill.from) and lists(each, spill.into)) {
+      continue
+    }
+
+    kept = Money(spill.above else 0).units
+    what: Text = match spill.what {
+      :leftover => if kept > 0 { "Anything above {written(kept)}" } else { "A leftover" }
+      :overspending => "Overspending"
+    }
+
+    (from, into) = (envelope_called(file, spill.from).name, envelope_called(file, spill.into).name)
+    notices.push("{what} in {from} will no longer spill into {into}.")
+  }
+
+  expect saved.notices.size == notices.size
+  for at, notice in notices { expect saved.notices[at].starts_with(notice) }
 }
 
 // The envelopes that the file itself puts together, each under the name that they share.
@@ -119,8 +228,11 @@ fn check_months(file: OldFile, saved: NewFile) {
     unassigned: saved.opening_unassigned.units,
   }
 
+  var about_bills = List<Text>()
   for month in saved.months {
-    play_old_month(edit old_app, file, month.month)
+    openings = saved.categories.map(category => new_app.balance(category.name))
+    transfers = play_old_month(edit old_app, file, month.month)
+    about_bills += bill_notices(file, month.month, transfers)
     play_new_month(edit new_app, saved, month)
     expect new_app.total() == old_app.total() and month.total.units == old_app.total()
     expect month.old_total.units == old_app.total()
@@ -145,9 +257,12 @@ fn check_months(file: OldFile, saved: NewFile) {
           )
           .sum(entry => entry.amount)
       expect line.allocation == line.old_allocation + explained_change(line)
-      if members.size > 1 { expect not line.explanation.is_empty() }
+      check_reasons(category, line, openings[at], transfers)
+      check_parts(file, month.month, category, line, old_app)
     }
   }
+
+  check_notices(file, saved, about_bills, new_app)
 
   // No month with an entry in it was left out.
   expect old_app.total()
