@@ -1,4 +1,6 @@
+import time
 import ./old_file { Envelope, Name, OldFile }
+import ./samples { Limit, Sample }
 
 fn envelope(name: Name, kind: Kind, opening: Money = 0, category: Name? = none) -> Envelope {
   Envelope { name, kind, opening, category }
@@ -61,4 +63,91 @@ test "a tie goes to the first envelopes, and a long name is shortened" {
 test "a made-up name gives way to an envelope's own" {
   envelopes = [envelope("A", :everyday), envelope("B", :everyday), envelope("a + b", :yearly_bill)]
   expect planned(envelopes, 2) == ["A + B (2)", "a + b"]
+}
+
+// A slow model of the choice that README.md describes. A group is its envelopes' names.
+data Group { names: List<Text>, kind: Kind, is_chosen: Bool }
+
+fn key(name: Str) -> Text { name.trim().lower_ascii() }
+
+fn Group.has(self, name: Str) -> Bool { @names.has(key(name)) }
+
+fn Group.cents_used(self, file: OldFile) -> Int {
+  var net = Map<Text, Int>()  // entries in one month may cancel out
+  for entry in file.allocations.filter(each => @has(each.envelope)) {
+    net.get_or_insert("in {entry.month} {key(entry.envelope)}", 0) += entry.amount.units
+  }
+
+  for entry in file.purchases.filter(each => @has(each.envelope)) {
+    month = entry.date.year_month()
+    net.get_or_insert("out {month} {key(entry.envelope)}", 0) += entry.amount.units
+  }
+
+  file.envelopes.filter(each => @has(each.name)).sum(each => each.opening.units.abs())
+    + net.values().sum(cents => cents.abs())
+}
+
+fn next_pair(file: OldFile, groups: [Group]) -> (Size, Size)? {
+  for kind in [Kind.everyday, :savings, :yearly_bill] {
+    free = List
+      .filled_by(groups.size, at => at)
+      .filter(at => groups[at].kind == kind and not groups[at].is_chosen)
+    if free.size < 2 { continue }
+    for rule in file.spills {
+      from = free.first_where(at => groups[at].has(rule.from)) else continue
+      into = free.first_where(at => groups[at].has(rule.into)) else continue
+      if from != into { return (from, into) }
+    }
+
+    by_use = free.sorted_by(at => groups[at].cents_used(file))
+    return (by_use[0], by_use[1])
+  }
+
+  none
+}
+
+fn model_groups(file: OldFile, limit: Int) -> List<List<Text>> {
+  var groups = file.envelopes
+    .group_by(each => key(each.category else each.name))
+    .values()
+    .map(members => Group {
+      names: members.map(each => key(each.name)),
+      kind: members[0].kind,
+      is_chosen: members.any(each => each.category is not none),
+    })
+
+  while groups.size > limit {
+    (first, second) = next_pair(file, groups) else break
+    later = groups.remove(max(first, second))
+    groups[min(first, second)].names += later.names
+  }
+
+  groups.map(group => group.names.sorted())
+}
+
+test "the envelopes that are combined are those that a model chooses" (
+  sample: Sample,
+  limit: Limit,
+) {
+  // The tests of new_file check which budgets are refused.
+  file = sample.file()
+  fitted = fit(old_budget.from_file(file), limit) catch _ { return }
+  groups = List.filled_by(fitted.categories.size, category => {
+    fitted.members(category).map(at => key(file.envelopes[at].name)).sorted()
+  })
+
+  expect groups == model_groups(file, limit)
+}
+
+test "allocations and spending both count as use, whatever their signs" {
+  day = time.Date { year: 2026, month: 1, day: 9 }
+  file = OldFile {
+    envelopes: ["A", "B", "C", "D"].map(name => envelope(name, :everyday, 1)),
+    allocations: [
+      old_file.Allocation { month: day.year_month(), envelope: "A", amount: each(5, -5) },
+    ],
+    purchases: [old_file.Purchase { date: day, envelope: "B", amount: each(5, -5), payee: none }],
+  }
+
+  expect name_categories(fit(old_budget.from_file(file), 3)) == ["A", "B", "C + D"]
 }
