@@ -1,7 +1,7 @@
 // Which of the new app's categories each old envelope goes into.
 import unicode
 import ./ledger { Money }
-import ./old_file { Envelope, Kind }
+import ./old_file { Envelope, Kind, asks_for, same_name }
 
 // `chosen_name` is there if the household named this category in its file.
 pub data Category { kind: Kind, chosen_name: Text? }
@@ -17,6 +17,38 @@ pub type Grouping {
     category < @categories.size and @categories[category].kind == @envelopes[envelope].kind
   }
 
+  claim follows_choices(@envelopes, @categories, @category_of)
+
+// Envelopes that ask for one name are together. A name that the household chose is on just one
+// category, which has the envelopes that asked for it and no others.
+pub spec fn follows_choices(
+  envelopes: [Envelope],
+  categories: [Category],
+  category_of: [Size],
+) -> Bool {
+  category_of.size == envelopes.size
+    and every at, envelope in envelopes {
+      (envelope.category is none or categories.get(category_of[at])?.chosen_name is not none)
+        and every other_at, other in envelopes {
+          if same_name(asks_for(envelope), asks_for(other)) {
+            category_of[at] == category_of[other_at]
+          }
+        }
+    }
+    and every at, category in categories {
+      if category.chosen_name is some(name) {
+        (every envelope, home in category_of {
+          (home == at) == same_name(asks_for(envelopes[envelope]), name)
+        })
+          and every other_at, other in categories {
+            if other.chosen_name is some(other_name) and same_name(name, other_name) {
+              at == other_at
+            }
+          }
+      }
+    }
+}
+
 // The household asked to put an envelope in a category that holds another kind of money.
 pub data MixedKinds { envelope: Envelope, category: Text, category_kind: Kind }
 
@@ -31,7 +63,26 @@ pub fn Grouping.as_chosen(envelopes: [Envelope]) -> Grouping {
   claim if succeeds { result.envelopes == envelopes }
 
   var categories = List<Category>(), category_of = List<Size>(), by_name = Map<Text, Size>()
-  for envelope in envelopes {
+  for at, envelope in envelopes {
+    invariant category_of.size == at
+    invariant every _, position in by_name { position < categories.size }
+    invariant every key, position in by_name {
+      every other_key, other in by_name {
+        if position == other { key == other_key }
+      }
+    }
+
+    invariant every done, home in category_of {
+      by_name.get(unicode.name_key(asks_for(envelopes[done]))) == home
+        and home < categories.size
+        and categories[home].kind == envelopes[done].kind
+        and (envelopes[done].category is none or categories[home].chosen_name is not none)
+    }
+
+    invariant every position, each in categories {
+      if each.chosen_name is some(chosen) { by_name.get(unicode.name_key(chosen)) == position }
+    }
+
     name = envelope.category else envelope.name
     category = by_name.get_or_insert(unicode.name_key(name), categories.size)
     if category == categories.size {
@@ -57,6 +108,8 @@ pub fn Grouping.as_chosen(envelopes: [Envelope]) -> Grouping {
 pub fn Grouping.merge(edit self, earlier: Size, later: Size) {
   proved require earlier < later < @categories.size
   proved require @categories[earlier].kind == @categories[later].kind
+  proved require @categories[earlier].chosen_name is none
+  proved require @categories[later].chosen_name is none
   claim @envelopes == old @envelopes and @categories.size == old @categories.size - 1
 
   _ = @categories.remove(later)
@@ -66,6 +119,8 @@ pub fn Grouping.merge(edit self, earlier: Size, later: Size) {
 }
 
 pub fn Grouping.members(self, category: Size) -> List<Size> {
+  claim result == range_list(0, @category_of.size).filter(each => @category_of[each] == category)
+
   var members = List<Size>()
   for envelope, its_category in @category_of {
     if its_category == category { members.push(envelope) }

@@ -108,6 +108,10 @@ fn purchase_entry(migration: Migration, purchase: old_budget.Purchase) -> Purcha
 pub fn convert(file: OldFile, max_categories: Int) -> NewFile {
   claim if succeeds { result.categories.size <= max_categories }
   claim if succeeds {
+    old_file.all_differ(result.categories.map(category => category.name))
+  }
+
+  claim if succeeds {
     every month in result.months {
       month.lines.sum(line => line.balance) + month.unassigned == month.total == month.old_total
     }

@@ -10,6 +10,17 @@ fn is_name(text: Str) -> Bool {
   not unicode.trim(text).is_empty() and not text.char_list().any(c => c.is_unsafe_to_print())
 }
 
+// Case and the spaces around a name don't count.
+pub spec fn same_name(first: Str, second: Str) -> Bool {
+  unicode.name_key(first) == unicode.name_key(second)
+}
+
+pub spec fn all_differ(names: [Text]) -> Bool {
+  every later in 0..names.size {
+    every earlier in 0..later { not same_name(names[earlier], names[later]) }
+  }
+}
+
 // What an envelope's money is for.
 pub table Kind | label: Str {
   everyday     | "everyday spending"
@@ -19,6 +30,9 @@ pub table Kind | label: Str {
 
 // `kind` has no default, so that a yearly bill can't pass as everyday money by an oversight.
 pub data Envelope { name: Name, kind: Kind, opening: Money = 0, category: Name? }
+
+// The category that an envelope asks for. If it names none, that's one with its own name.
+pub spec fn asks_for(envelope: Envelope) -> Text { envelope.category else envelope.name }
 
 pub type Spilled = leftover | overspending
 pub type Kept = Money where it >= 0, "can't be negative"
