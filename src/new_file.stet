@@ -2,12 +2,16 @@
 import json { Json }
 import time
 import ./explain
+import ./grouping
 import ./ledger { Money }
 import ./migration { Migration }
 import ./old_file { Income, Kind, OldFile }
 import ./rewrite
 import ./notices
 import ./old_budget
+import ./promises
+
+part proofs/new_file
 
 pub data Category {
   name: Text,
@@ -55,6 +59,9 @@ pub data NewFile {
 pub NewFile is Json
 
 fn category_entry(migration: Migration, category: Size) -> Category {
+  proved require old_file.all_differ(migration.budget.envelopes.map(each => Text(each.name)))
+  claim describes(result, migration, category)
+
   Category {
     name: migration.names[category],
     kind: migration.grouping.categories[category].kind,
@@ -107,8 +114,13 @@ fn purchase_entry(migration: Migration, purchase: old_budget.Purchase) -> Purcha
 
 pub fn convert(file: OldFile, max_categories: Int) -> NewFile {
   claim if succeeds { result.categories.size <= max_categories }
+  claim if succeeds { promises.names_differ(result) }
+  claim if succeeds { promises.places_each_envelope(file, result) }
+  claim if succeeds { promises.keeps_choices(file, result) }
+  claim if succeeds { promises.bills_are_safe(file, result) }
+  claim if succeeds { promises.opens_the_same(file, result) }
   claim if succeeds {
-    old_file.all_differ(result.categories.map(category => category.name))
+    promises.keeps_purchases(file, result) and result.income == file.income
   }
 
   claim if succeeds {
@@ -123,7 +135,8 @@ pub fn convert(file: OldFile, max_categories: Int) -> NewFile {
   }
 
   moved = migration.migrate(file, max_categories)
-  NewFile {
+  spec source = moved
+  saved = NewFile {
     opening_unassigned: moved.history.new_opening.unassigned,
     categories: List.filled_by(moved.grouping.categories.size, at => category_entry(moved, at)),
     months: moved.history.months.map(month => month_entry(moved, month)),
@@ -131,6 +144,10 @@ pub fn convert(file: OldFile, max_categories: Int) -> NewFile {
     purchases: moved.budget.purchases.map(purchase => purchase_entry(moved, purchase)),
     notices: notices.list(moved),
   }
+
+  proof categories_are_right(file, source, saved)
+  proof purchases_are_right(file, source, saved)
+  saved
 }
 
 pub fn NewFile.encode(self) -> Text { json.pretty(json.encode(self)) + "\n" }

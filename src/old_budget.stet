@@ -2,7 +2,7 @@
 import time { YearMonth }
 import unicode
 import ./ledger { Activity, Balances, Money }
-import ./old_file { Envelope, Income, OldFile }
+import ./old_file { Envelope, Income, OldFile, all_differ, same_name }
 import ./old_rules { Overflow, Spill }
 
 // A purchase, with the position of its envelope in place of the name.
@@ -17,6 +17,34 @@ pub data OldBudget {
   periods: List<Period>,  // every month from the first entry's to the last's, even an empty one
   income: List<Income>,
   purchases: List<Purchase>,
+}
+
+// Just one envelope has this name, and it's at this position.
+pub spec fn is_position_of(name: Str, position: Int, envelopes: [Envelope]) -> Bool {
+  0 <= position < envelopes.size
+    and every at, envelope in envelopes { same_name(envelope.name, name) == (at == position) }
+}
+
+pub spec fn same_purchases(
+  written: [old_file.Purchase],
+  purchases: [Purchase],
+  envelopes: [Envelope],
+) -> Bool {
+  purchases.size == written.size and every at, purchase in purchases {
+    (purchase.date, purchase.amount, purchase.payee)
+        == (written[at].date, written[at].amount, written[at].payee)
+      and is_position_of(written[at].envelope, purchase.envelope, envelopes)
+  }
+}
+
+// The budget has just what the file says.
+pub spec fn is_read_from(file: OldFile, budget: OldBudget) -> Bool {
+  budget.envelopes == file.envelopes
+    and all_differ(file.envelopes.map(envelope => Text(envelope.name)))
+    and budget.opening.held == file.envelopes.map(envelope => envelope.opening)
+    and budget.opening.unassigned == file.opening_unassigned
+    and budget.income == file.income
+    and same_purchases(file.purchases, budget.purchases, file.envelopes)
 }
 
 pub type Flaw =
@@ -56,9 +84,20 @@ fn check_turnover(file: OldFile) {
 // Finds an envelope by its name, whatever its case and the spaces around it.
 type Directory { positions: Map<Text, Size> }
 
+spec fn Directory.is_for(self, envelopes: [Envelope]) -> Bool {
+  (every at, envelope in envelopes { @positions.get(unicode.name_key(envelope.name)) == at })
+    and every key, at in @positions {
+      at < envelopes.size and key == unicode.name_key(envelopes[at].name)
+    }
+}
+
 fn Directory.new(envelopes: [Envelope]) -> Directory {
+  claim if succeeds { result.is_for(envelopes) }
+
   var positions = Map<Text, Size>()
   for position, envelope in envelopes {
+    invariant Directory { positions }.is_for(envelopes[..position])
+
     key = unicode.name_key(envelope.name)
     if positions.has(key) { fail Flaw.repeated_name(envelope.name) }
     positions[key] = position
@@ -84,9 +123,14 @@ fn resolve_spill(spill: old_file.Spill, directory: Directory) -> Spill {
   Spill { from, into, what }
 }
 
-fn resolve_purchases(written: [old_file.Purchase], directory: Directory) -> List<Purchase> {
+fn resolve_purchases(file: OldFile, directory: Directory) -> List<Purchase> {
+  proved require directory.is_for(file.envelopes)
+  claim if succeeds { same_purchases(file.purchases, result, file.envelopes) }
+
   var purchases = List<Purchase>()
-  for purchase in written {
+  for at, purchase in file.purchases {
+    invariant same_purchases(file.purchases[..at], purchases, file.envelopes)
+
     purchases.push(Purchase {
       date: purchase.date,
       envelope: directory.find(purchase.envelope, "a purchase on {purchase.date}"),
@@ -132,17 +176,14 @@ fn add_up_by_month(file: OldFile, purchases: [Purchase], directory: Directory) -
 }
 
 pub fn from_file(file: OldFile) -> OldBudget {
-  claim if succeeds {
-    result.purchases.map(purchase => (purchase.date, purchase.amount))
-      == file.purchases.map(purchase => (purchase.date, purchase.amount))
-  }
+  claim if succeeds { is_read_from(file, result) }
 
   check_turnover(file)
   directory = Directory(file.envelopes)
   var spills = List<Spill>()
   for spill in file.spills { spills.push(resolve_spill(spill, directory)) }
 
-  purchases = resolve_purchases(file.purchases, directory)
+  purchases = resolve_purchases(file, directory)
   held = file.envelopes.map(envelope => envelope.opening)
   OldBudget {
     envelopes: file.envelopes,

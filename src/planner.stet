@@ -109,12 +109,18 @@ fn joined_name(grouping: Grouping, category: Size) -> Text {
   if names.size <= 3 { names.join(" + ") } else { "{names[0]} + {names.size - 1} more" }
 }
 
-// Returns a different name for each category. A name that we make up gives way to a given one.
+// Each category has a different name, which is the household's if it chose one.
+pub spec fn are_names_for(grouping: Grouping, names: [Text]) -> Bool {
+  names.size == grouping.categories.size
+    and all_differ(names)
+    and every at, category in grouping.categories {
+      if category.chosen_name is some(chosen) { names[at] == chosen }
+    }
+}
+
+// A name that we make up gives way to a given one.
 pub fn name_categories(grouping: Grouping) -> List<Text> {
-  claim result.size == grouping.categories.size and all_differ(result)
-  claim every at, category in grouping.categories {
-    if category.chosen_name is some(chosen) { result[at] == chosen }
-  }
+  claim are_names_for(grouping, result)
 
   given = List.filled_by(grouping.categories.size, category => given_name(grouping, category))
   var taken = Set.of(given.filter_map(name => unicode.name_key(try name)))

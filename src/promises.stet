@@ -1,0 +1,83 @@
+// What the saved budget has to say, given the old one's file. `new_file.convert` claims all of it.
+// These definitions go by what's written in the two files, and call none of the program's code.
+import ./ledger { Money }
+import ./new_file { Category, NewFile }
+import ./old_file { Envelope, OldFile, all_differ, same_name }
+
+pub spec fn lists(category: Category, envelope: Str) -> Bool {
+  any member in category.old_envelopes { same_name(member, envelope) }
+}
+
+// Given an amount for each of the file's envelopes, adds up those that a category lists.
+pub spec fn part_for(category: Category, envelopes: [Envelope], amounts: [Money]) -> Money {
+  range_list(0, min(envelopes.size, amounts.size))
+    .sum(at => if lists(category, envelopes[at].name) { amounts[at] } else { Money(0) })
+}
+
+pub spec fn names_differ(saved: NewFile) -> Bool {
+  all_differ(saved.categories.map(category => category.name))
+}
+
+// Each envelope is listed by just one category, which is of its kind, and nothing else is listed.
+pub spec fn places_each_envelope(file: OldFile, saved: NewFile) -> Bool {
+  (every envelope in file.envelopes {
+    any home, category in saved.categories {
+      category.kind == envelope.kind
+        and every at, other in saved.categories { lists(other, envelope.name) == (at == home) }
+    }
+  })
+    and every category in saved.categories {
+      all_differ(category.old_envelopes) and every member in category.old_envelopes {
+        any envelope in file.envelopes { envelope.name == member }
+      }
+    }
+}
+
+// A category that the household chose has that name, and just the envelopes that asked for it.
+pub spec fn keeps_choices(file: OldFile, saved: NewFile) -> Bool {
+  every envelope in file.envelopes {
+    every category in saved.categories {
+      if envelope.category is some(chosen) and lists(category, envelope.name) {
+        same_name(category.name, chosen) and every other in file.envelopes {
+          lists(category, other.name) == same_name(old_file.asks_for(other), chosen)
+        }
+      }
+    }
+  }
+}
+
+pub spec fn opens_the_same(file: OldFile, saved: NewFile) -> Bool {
+  saved.opening_unassigned == file.opening_unassigned and every category in saved.categories {
+    category.opening == part_for(category, file.envelopes, file.envelopes.map(each => each.opening))
+  }
+}
+
+// Each purchase is as it was, and its category's name is that of the one that lists its envelope.
+pub spec fn keeps_purchases(file: OldFile, saved: NewFile) -> Bool {
+  saved.purchases.size == file.purchases.size and every at, now in saved.purchases {
+    was = file.purchases[at]
+    (now.date, now.amount, now.payee) == (was.date, was.amount, was.payee)
+      and same_name(now.old_envelope, was.envelope)
+      and (any category in saved.categories { category.name == now.category })
+      and every category in saved.categories {
+        same_name(category.name, now.category) == lists(category, was.envelope)
+      }
+  }
+}
+
+// The harm to rule out: no name that's given to everyday money leads to a yearly bill's envelope.
+pub spec fn bills_are_safe(file: OldFile, saved: NewFile) -> Bool {
+  every bill in file.envelopes {
+    every other in file.envelopes {
+      if bill.kind == :yearly_bill and other.kind == :everyday {
+        every first in saved.categories {
+          every second in saved.categories {
+            if lists(first, bill.name) and lists(second, other.name) {
+              not same_name(first.name, second.name)
+            }
+          }
+        }
+      }
+    }
+  }
+}
