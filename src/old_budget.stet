@@ -3,6 +3,7 @@ import time { YearMonth }
 import unicode
 import ./ledger { Activity, Balances, Money }
 import ./old_file { Envelope, Income, OldFile, all_differ, same_name }
+import ./old_history { allocated_to, covers, has_entry_in, income_in, spent_from }
 import ./old_rules { Overflow, Spill }
 
 // A purchase, with the position of its envelope in place of the name.
@@ -37,12 +38,23 @@ pub spec fn same_purchases(
   }
 }
 
+pub spec fn adds_up(file: OldFile, period: Period) -> Bool {
+  period.activity.income == income_in(file.income, period.month)
+    and period.activity.allocated.size == file.envelopes.size
+    and every at, envelope in file.envelopes {
+      period.activity.allocated[at] == allocated_to(file.allocations, envelope.name, period.month)
+        and period.activity.spent[at] == spent_from(file.purchases, envelope.name, period.month)
+    }
+}
+
 // The budget has just what the file says.
 pub spec fn is_read_from(file: OldFile, budget: OldBudget) -> Bool {
   budget.envelopes == file.envelopes
     and all_differ(file.envelopes.map(envelope => Text(envelope.name)))
     and budget.opening.held == file.envelopes.map(envelope => envelope.opening)
     and budget.opening.unassigned == file.opening_unassigned
+    and covers(file, budget.periods.map(period => period.month))
+    and (every period in budget.periods { adds_up(file, period) })
     and budget.income == file.income
     and same_purchases(file.purchases, budget.purchases, file.envelopes)
 }
@@ -143,31 +155,88 @@ fn resolve_purchases(file: OldFile, directory: Directory) -> List<Purchase> {
 }
 
 fn months_covered(file: OldFile) -> List<YearMonth> {
+  claim covers(file, result)
+
   months = file.income.map(payment => payment.date.year_month())
     + file.allocations.map(allocation => allocation.month)
     + file.purchases.map(purchase => purchase.date.year_month())
   first = months.min() else return []
-  first.through(months.max() else panic("a list with a least item has a greatest"))
+  last = months.max() else panic("a list with a least item has a greatest")
+  prove every month in months { has_entry_in(file, month) }
+  prove every month: YearMonth {
+    if has_entry_in(file, month) { months.has(month) }
+  }
+
+  prove every month in months {
+    first.months_until(month) >= 0 and month.months_until(last) >= 0
+  }
+
+  prove months.has(first) and months.has(last)
+  covered = first.through(last)
+  prove covered.size == first.months_until(last) + 1
+  prove every at, month in covered { first.months_until(month) == at }
+  prove every month in months { covered[first.months_until(month)] == month }
+  covered
+}
+
+// The periods count this many of the file's payments, allocations and purchases.
+spec fn adds_up_so_far(
+  file: OldFile,
+  months: [YearMonth],
+  periods: [Period],
+  payments: Int,
+  allocations: Int,
+  purchases: Int,
+) -> Bool {
+  0 <= payments <= file.income.size
+    and 0 <= allocations <= file.allocations.size
+    and 0 <= purchases <= file.purchases.size
+    and periods.size == months.size
+    and every at, period in periods {
+      period.month == months[at]
+        and period.activity.income == income_in(file.income[..payments], months[at])
+        and period.activity.allocated.size == file.envelopes.size
+        and every position, envelope in file.envelopes {
+          period.activity.allocated[position]
+              == allocated_to(file.allocations[..allocations], envelope.name, months[at])
+            and period.activity.spent[position]
+              == spent_from(file.purchases[..purchases], envelope.name, months[at])
+        }
+    }
 }
 
 fn add_up_by_month(file: OldFile, purchases: [Purchase], directory: Directory) -> List<Period> {
+  proved require directory.is_for(file.envelopes)
+  proved require same_purchases(file.purchases, purchases, file.envelopes)
+  claim if succeeds { covers(file, result.map(period => period.month)) }
+  claim if succeeds {
+    every period in result { adds_up(file, period) }
+  }
+
   nothing = ledger.zeros(file.envelopes.size)
-  var periods = months_covered(file).map(month => {
+  months = months_covered(file)
+  var periods = months.map(month => {
     Period { month, activity: Activity { income: 0, allocated: nothing, spent: nothing } }
   })
 
   first = periods.first()?.month else return []
 
-  for payment in file.income {
+  for done, payment in file.income {
+    invariant adds_up_so_far(file, months, periods, done, 0, 0)
+
     periods[first.months_until(payment.date.year_month())].activity.income += payment.amount
   }
 
-  for allocation in file.allocations {
+  for done, allocation in file.allocations {
+    invariant adds_up_so_far(file, months, periods, file.income.size, done, 0)
+
     envelope = directory.find(allocation.envelope, "an allocation for {allocation.month}")
     periods[first.months_until(allocation.month)].activity.allocated[envelope] += allocation.amount
   }
 
-  for purchase in purchases {
+  for done, purchase in purchases {
+    invariant adds_up_so_far(file, months, periods, file.income.size, file.allocations.size, done)
+
     at = first.months_until(purchase.date.year_month())
     periods[at].activity.spent[purchase.envelope] += purchase.amount
   }
