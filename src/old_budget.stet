@@ -38,6 +38,20 @@ pub spec fn same_purchases(
   }
 }
 
+pub spec fn same_spill(written: old_file.Spill, spill: Spill, envelopes: [Envelope]) -> Bool {
+  is_position_of(written.from, spill.from, envelopes)
+    and is_position_of(written.into, spill.into, envelopes)
+    and match spill.what {
+      :leftover(above) => written.what is :leftover and above == Money(written.above else 0)
+      :overspending => written.what is :overspending
+    }
+}
+
+pub spec fn same_spills(written: [old_file.Spill], spills: [Spill], envelopes: [Envelope]) -> Bool {
+  spills.size == written.size
+    and every at, spill in spills { same_spill(written[at], spill, envelopes) }
+}
+
 pub spec fn adds_up(file: OldFile, period: Period) -> Bool {
   period.activity.income == income_in(file.income, period.month)
     and period.activity.allocated.size == file.envelopes.size
@@ -55,6 +69,7 @@ pub spec fn is_read_from(file: OldFile, budget: OldBudget) -> Bool {
     and budget.opening.unassigned == file.opening_unassigned
     and covers(file, budget.periods.map(period => period.month))
     and (every period in budget.periods { adds_up(file, period) })
+    and same_spills(file.spills, budget.spills, file.envelopes)
     and budget.income == file.income
     and same_purchases(file.purchases, budget.purchases, file.envelopes)
 }
@@ -250,7 +265,11 @@ pub fn from_file(file: OldFile) -> OldBudget {
   check_turnover(file)
   directory = Directory(file.envelopes)
   var spills = List<Spill>()
-  for spill in file.spills { spills.push(resolve_spill(spill, directory)) }
+  for done, spill in file.spills {
+    invariant same_spills(file.spills[..done], spills, file.envelopes)
+
+    spills.push(resolve_spill(spill, directory))
+  }
 
   purchases = resolve_purchases(file, directory)
   held = file.envelopes.map(envelope => envelope.opening)

@@ -54,8 +54,14 @@ pub spec fn is_explained(grouping: Grouping, month: Month) -> Bool {
 }
 
 // The month's closing balances are what each app makes of its own opening ones and its activity.
-pub spec fn follows_from(old_opening: Balances, new_opening: Balances, month: Month) -> Bool {
-  carries_forward(old_opening.held, month.old_activity, month.old_month)
+pub spec fn follows_from(
+  old_opening: Balances,
+  new_opening: Balances,
+  spills: [Spill],
+  month: Month,
+) -> Bool {
+  old_rules.closes(old_opening, month.old_activity, spills, month.old_month.closing)
+    and carries_forward(old_opening.held, month.old_activity, month.old_month)
     and total(month.old_month.closing)
       == total(old_opening) + month.old_activity.income - month.old_activity.spent.sum()
     and new_rules.resets_shortfalls(new_opening, month.new_activity, month.new_closing)
@@ -65,9 +71,14 @@ pub spec fn follows_from(old_opening: Balances, new_opening: Balances, month: Mo
 pub spec fn is_replay(budget: OldBudget, new_opening: Balances, months: [Month]) -> Bool {
   every at, month in months {
     if at == 0 {
-      follows_from(budget.opening, new_opening, month)
+      follows_from(budget.opening, new_opening, budget.spills, month)
     } else {
-      follows_from(months[at - 1].old_month.closing, months[at - 1].new_closing, month)
+      follows_from(
+        months[at - 1].old_month.closing,
+        months[at - 1].new_closing,
+        budget.spills,
+        month,
+      )
     }
   }
 }
@@ -106,8 +117,8 @@ fn rewrite_month(
   new_opening: Balances,
 ) -> Month {
   proved require means_the_same(grouping, old_opening, new_opening)
-  claim result.old_activity == period.activity
-  claim follows_from(old_opening, new_opening, result)
+  claim result.month == period.month and result.old_activity == period.activity
+  claim follows_from(old_opening, new_opening, spills, result)
   claim means_the_same(grouping, result.old_month.closing, result.new_closing)
   claim total(result.new_closing) == total(result.old_month.closing)
   claim keeps_the_facts(grouping, result.old_activity, result.new_activity)
@@ -152,7 +163,10 @@ fn rewrite_month(
 
 pub fn rewrite(budget: OldBudget, grouping: Grouping) -> History {
   claim result.months.size == budget.periods.size
-  claim every at, period in budget.periods { result.months[at].old_activity == period.activity }
+  claim every at, period in budget.periods {
+    result.months[at].month == period.month and result.months[at].old_activity == period.activity
+  }
+
   claim means_the_same(grouping, budget.opening, result.new_opening)
   claim every month in result.months {
     total(month.new_closing) == total(month.old_month.closing)
