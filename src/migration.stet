@@ -1,9 +1,14 @@
 // Takes the old budget's file through each stage of the move.
 import ./grouping { Grouping }
-import ./old_budget { OldBudget }
-import ./old_file { OldFile }
+import ./ledger { Balances, Money }
+import ./old_budget { OldBudget, Period }
+import ./old_file { Envelope, OldFile }
+import ./old_history
+import ./old_rules { Spill }
 import ./planner
 import ./rewrite { History }
+
+part proofs/migration
 
 // `names` has a name for each of the grouping's categories.
 pub type Migration {
@@ -14,16 +19,33 @@ pub type Migration {
 }
   claim @grouping.envelopes == @budget.envelopes
   claim planner.are_names_for(@grouping, @names)
-  claim rewrite.means_the_same(@grouping, @budget.opening, @history.new_opening)
+  claim rewrite.is_rewritten(@budget, @grouping, @history)
+
+// The old app's side of this month is what the file says that it should be.
+pub spec fn replays_month(file: OldFile, moved: Migration, at: Int) -> Bool {
+  month = moved.history.months.get(at) else return false
+  so_far = moved.history.months.map(each => each.month)[..at + 1]
+  month.old_activity.allocated == old_history.allocated_in(file, month.month)
+    and month.old_month.closing.held == old_history.held_after(file, so_far)
+    and month.old_month.closing.unassigned == old_history.unassigned_after(file, so_far)
+}
 
 pub fn migrate(file: OldFile, max_categories: Int) -> Migration {
   claim if succeeds { old_budget.is_read_from(file, result.budget) }
   claim if succeeds { result.grouping.categories.size <= max_categories }
+  claim if succeeds {
+    every at in 0..result.history.months.size { replays_month(file, result, at) }
+  }
 
   budget = old_budget.from_file(file)
   grouping = planner.fit(budget, max_categories)
   history = rewrite.rewrite(budget, grouping)
-  Migration { budget, grouping, names: planner.name_categories(grouping), history }
+  moved = Migration { budget, grouping, names: planner.name_categories(grouping), history }
+  prove every at in 0..moved.history.months.size { replays_month(file, moved, at) } by {
+    replay_agrees(file, moved, at)
+  }
+
+  moved
 }
 
 pub fn Migration.envelope_name(self, envelope: Size) -> Text { @budget.envelopes[envelope].name }

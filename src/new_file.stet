@@ -72,14 +72,7 @@ fn category_entry(migration: Migration, category: Size) -> Category {
 }
 
 fn month_entry(migration: Migration, month: rewrite.Month) -> Month {
-  claim result.lines.map(line => line.balance) == month.new_closing.held
-  claim every category, line in result.lines {
-    line.allocation == month.new_activity.allocated[category]
-  }
-
-  claim result.unassigned == month.new_closing.unassigned
-  claim result.total == ledger.total(month.new_closing)
-  claim result.old_total == ledger.total(month.old_month.closing)
+  claim shows(result, migration, month)
 
   was = month.old_month.closing
   now = month.new_closing
@@ -123,6 +116,8 @@ pub fn convert(file: OldFile, max_categories: Int) -> NewFile {
     promises.keeps_purchases(file, result) and result.income == file.income
   }
 
+  claim if succeeds { promises.means_the_same(file, result) }
+
   claim if succeeds {
     every month in result.months {
       month.lines.sum(line => line.balance) + month.unassigned == month.total == month.old_total
@@ -146,7 +141,9 @@ pub fn convert(file: OldFile, max_categories: Int) -> NewFile {
   }
 
   proof categories_are_right(file, source, saved)
+  proof choices_are_kept(file, source, saved)
   proof purchases_are_right(file, source, saved)
+  proof months_are_right(file, source, saved)
   saved
 }
 

@@ -2,7 +2,7 @@
 // mustn't share any code with the modules that it judges.
 import time { YearMonth }
 import ./ledger { Money }
-import ./old_file { Allocation, Income, OldFile, Purchase, same_name }
+import ./old_file { Allocation, Envelope, Income, OldFile, Purchase, Spill, same_name }
 
 pub spec fn is_in(date: time.Date, month: YearMonth) -> Bool {
   date.year == month.year and date.month == month.month
@@ -46,4 +46,56 @@ pub spec fn spent_from(purchases: [Purchase], envelope: Str, month: YearMonth) -
       Money(0)
     }
   })
+}
+
+// Each list of balances has one for each of the file's envelopes, in their order.
+pub spec fn balance_of(name: Str, envelopes: [Envelope], held: [Money]) -> Money {
+  at = envelopes.find_where(envelope => same_name(envelope.name, name)) else return 0
+  held.get(at) else 0
+}
+
+// A leftover is whatever is above the amount that's kept. Overspending is the whole shortfall.
+pub spec fn spilled(spill: Spill, balance: Money) -> Money {
+  match spill.what {
+    :leftover => max(balance - Money(spill.above else 0), 0)
+    :overspending => min(balance, 0)
+  }
+}
+
+pub spec fn after_spills(envelopes: [Envelope], held: [Money], spills: [Spill]) -> [Money] {
+  spill = spills.last() else return held
+  before = after_spills(envelopes, held, spills[..spills.size - 1])
+  amount = spilled(spill, balance_of(spill.from, envelopes, before))
+  range_list(0, min(envelopes.size, before.size)).map(at => {
+    received: Money = if same_name(envelopes[at].name, spill.into) { amount } else { 0 }
+    given: Money = if same_name(envelopes[at].name, spill.from) { amount } else { 0 }
+    before[at] + received - given
+  })
+}
+
+pub spec fn before_spills(file: OldFile, opening: [Money], month: YearMonth) -> [Money] {
+  range_list(0, min(file.envelopes.size, opening.size)).map(at => {
+    name = file.envelopes[at].name
+    opening[at]
+      + allocated_to(file.allocations, name, month)
+      - spent_from(file.purchases, name, month)
+  })
+}
+
+// What each envelope holds in the old app at the end of these months.
+pub spec fn held_after(file: OldFile, months: [YearMonth]) -> [Money] {
+  month = months.last() else return file.envelopes.map(envelope => envelope.opening)
+  opening = held_after(file, months[..months.size - 1])
+  after_spills(file.envelopes, before_spills(file, opening, month), file.spills)
+}
+
+pub spec fn allocated_in(file: OldFile, month: YearMonth) -> [Money] {
+  file.envelopes.map(envelope => allocated_to(file.allocations, envelope.name, month))
+}
+
+pub spec fn unassigned_after(file: OldFile, months: [YearMonth]) -> Money {
+  month = months.last() else return file.opening_unassigned
+  unassigned_after(file, months[..months.size - 1])
+    + income_in(file.income, month)
+    - allocated_in(file, month).sum()
 }

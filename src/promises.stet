@@ -1,8 +1,10 @@
 // What the saved budget has to say, given the old one's file. `new_file.convert` claims all of it.
 // These definitions go by what's written in the two files, and call none of the program's code.
+import time { YearMonth }
 import ./ledger { Money }
-import ./new_file { Category, NewFile }
+import ./new_file { Category, Month, NewFile }
 import ./old_file { Envelope, OldFile, all_differ, same_name }
+import ./old_history
 
 pub spec fn lists(category: Category, envelope: Str) -> Bool {
   any member in category.old_envelopes { same_name(member, envelope) }
@@ -79,5 +81,34 @@ pub spec fn bills_are_safe(file: OldFile, saved: NewFile) -> Bool {
         }
       }
     }
+  }
+}
+
+pub spec fn months_of(saved: NewFile) -> [YearMonth] { saved.months.map(month => month.month) }
+
+// Each category holds what its envelopes held in the old app at the end of the last of these
+// months.
+pub spec fn matches_old_app(
+  file: OldFile,
+  months: [YearMonth],
+  categories: [Category],
+  month: Month,
+) -> Bool {
+  held = old_history.held_after(file, months)
+  allocated = old_history.allocated_in(file, month.month)
+  month.unassigned == old_history.unassigned_after(file, months)
+    and month.old_total == held.sum() + month.unassigned
+    and month.income == old_history.income_in(file.income, month.month)
+    and month.lines.size == categories.size
+    and every at, line in month.lines {
+      line.category == categories[at].name
+        and line.balance == part_for(categories[at], file.envelopes, held)
+        and line.old_allocation == part_for(categories[at], file.envelopes, allocated)
+    }
+}
+
+pub spec fn means_the_same(file: OldFile, saved: NewFile) -> Bool {
+  old_history.covers(file, months_of(saved)) and every at, month in saved.months {
+    matches_old_app(file, months_of(saved)[..at + 1], saved.categories, month)
   }
 }

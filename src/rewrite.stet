@@ -83,6 +83,20 @@ pub spec fn is_replay(budget: OldBudget, new_opening: Balances, months: [Month])
   }
 }
 
+pub spec fn is_rewritten(budget: OldBudget, grouping: Grouping, history: History) -> Bool {
+  history.months.size == budget.periods.size
+    and means_the_same(grouping, budget.opening, history.new_opening)
+    and is_replay(budget, history.new_opening, history.months)
+    and every at, month in history.months {
+      month.month == budget.periods[at].month
+        and month.old_activity == budget.periods[at].activity
+        and total(month.new_closing) == total(month.old_month.closing)
+        and means_the_same(grouping, month.old_month.closing, month.new_closing)
+        and keeps_the_facts(grouping, month.old_activity, month.new_activity)
+        and is_explained(grouping, month)
+    }
+}
+
 // A spill between two envelopes of one category changes nothing, and gets no adjustment.
 fn adjustments_for(
   category: Size,
@@ -162,20 +176,7 @@ fn rewrite_month(
 }
 
 pub fn rewrite(budget: OldBudget, grouping: Grouping) -> History {
-  claim result.months.size == budget.periods.size
-  claim every at, period in budget.periods {
-    result.months[at].month == period.month and result.months[at].old_activity == period.activity
-  }
-
-  claim means_the_same(grouping, budget.opening, result.new_opening)
-  claim every month in result.months {
-    total(month.new_closing) == total(month.old_month.closing)
-      and means_the_same(grouping, month.old_month.closing, month.new_closing)
-      and keeps_the_facts(grouping, month.old_activity, month.new_activity)
-      and is_explained(grouping, month)
-  }
-
-  claim is_replay(budget, result.new_opening, result.months)
+  claim is_rewritten(budget, grouping, result)
 
   new_opening = Balances { ..budget.opening, held: grouping.combine(budget.opening.held) }
   var months = List<Month>(), was = budget.opening, now = new_opening

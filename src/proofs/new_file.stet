@@ -32,7 +32,6 @@ proof fn categories_are_right(file: OldFile, moved: Migration, saved: NewFile) {
   require saved.opening_unassigned == moved.history.new_opening.unassigned
   claim promises.names_differ(saved)
   claim promises.places_each_envelope(file, saved)
-  claim promises.keeps_choices(file, saved)
   claim promises.bills_are_safe(file, saved)
   claim promises.opens_the_same(file, saved)
 
@@ -40,6 +39,20 @@ proof fn categories_are_right(file: OldFile, moved: Migration, saved: NewFile) {
     category.opening == promises.part_for(category, file.envelopes, moved.budget.opening.held)
   } by {
     part_is_share(category, moved, at, moved.budget.opening.held)
+  }
+}
+
+proof fn choices_are_kept(file: OldFile, moved: Migration, saved: NewFile) {
+  require file.envelopes == moved.grouping.envelopes, describes_all(saved.categories, moved)
+  claim promises.keeps_choices(file, saved)
+
+  prove every at, envelope in file.envelopes {
+    if envelope.category is some(chosen) {
+      home = moved.grouping.category_of[at]
+      moved.grouping.categories[home].chosen_name is some(name)
+        and old_file.same_name(name, chosen)
+        and saved.categories[home].name == name
+    }
   }
 }
 
@@ -58,4 +71,69 @@ proof fn purchases_are_right(file: OldFile, moved: Migration, saved: NewFile) {
   }
 
   claim promises.keeps_purchases(file, saved)
+}
+
+// A saved month has the figures of the one that was replayed.
+spec fn shows(entry: Month, moved: Migration, month: rewrite.Month) -> Bool {
+  entry.month == month.month
+    and entry.income == month.new_activity.income
+    and entry.unassigned == month.new_closing.unassigned
+    and entry.total == ledger.total(month.new_closing)
+    and entry.old_total == ledger.total(month.old_month.closing)
+    and entry.lines.map(line => line.balance) == month.new_closing.held
+    and every at, line in entry.lines {
+      moved.names.get(at) == line.category
+        and month.allocations.get(at)?.was == line.old_allocation
+        and month.new_activity.allocated.get(at) == line.allocation
+        and month.new_activity.spent.get(at) == line.spent
+    }
+}
+
+spec fn shows_all(entries: [Month], moved: Migration) -> Bool {
+  entries.size == moved.history.months.size
+    and every at, entry in entries { shows(entry, moved, moved.history.months[at]) }
+}
+
+proof fn month_is_right(file: OldFile, moved: Migration, saved: NewFile, at: Int) {
+  require old_budget.is_read_from(file, moved.budget), describes_all(saved.categories, moved)
+  require shows_all(saved.months, moved), migration.replays_month(file, moved, at)
+  claim promises.matches_old_app(
+    file,
+    promises.months_of(saved)[..at + 1],
+    saved.categories,
+    saved.months[at],
+  )
+
+  month = moved.history.months[at]
+  prove promises.months_of(saved) == moved.history.months.map(each => each.month)
+  prove every category, line in saved.months[at].lines {
+    line.balance == promises.part_for(
+      saved.categories[category],
+      file.envelopes,
+      month.old_month.closing.held,
+    )
+      and line.old_allocation == promises.part_for(
+        saved.categories[category],
+        file.envelopes,
+        month.old_activity.allocated,
+      )
+  } by {
+    part_is_share(saved.categories[category], moved, category, month.old_month.closing.held)
+    part_is_share(saved.categories[category], moved, category, month.old_activity.allocated)
+  }
+}
+
+proof fn months_are_right(file: OldFile, moved: Migration, saved: NewFile) {
+  require old_budget.is_read_from(file, moved.budget), describes_all(saved.categories, moved)
+  require shows_all(saved.months, moved)
+  require every at in 0..saved.months.size { migration.replays_month(file, moved, at) }
+  claim promises.means_the_same(file, saved)
+
+  months = promises.months_of(saved)
+  prove months == moved.budget.periods.map(period => period.month)
+  prove every at, month in saved.months {
+    promises.matches_old_app(file, months[..at + 1], saved.categories, month)
+  } by {
+    month_is_right(file, moved, saved, at)
+  }
 }

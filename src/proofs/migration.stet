@@ -1,0 +1,55 @@
+// The replay goes by positions and old_history by names. These lemmas show that they agree.
+part of migration
+
+proof fn spills_agree(
+  envelopes: [Envelope],
+  held: [Money],
+  written: [old_file.Spill],
+  spills: [Spill],
+) {
+  require held.size == envelopes.size, old_budget.same_spills(written, spills, envelopes)
+  claim old_history.after_spills(envelopes, held, written) == old_rules.after_spills(held, spills)
+  decreases spills.size
+
+  if spills.size > 0 {
+    last = spills.size - 1
+    spills_agree(envelopes, held, written[..last], spills[..last])
+  }
+}
+
+proof fn month_agrees(
+  file: OldFile,
+  budget: OldBudget,
+  period: Period,
+  opening: Balances,
+  closing: Balances,
+) {
+  require old_budget.same_spills(file.spills, budget.spills, file.envelopes)
+  require old_budget.adds_up(file, period)
+  require old_rules.closes(opening, period.activity, budget.spills, closing)
+  claim period.activity.allocated == old_history.allocated_in(file, period.month)
+  claim closing.held == old_history.after_spills(
+    file.envelopes,
+    old_history.before_spills(file, opening.held, period.month),
+    file.spills,
+  )
+
+  held = old_rules.before_spills(opening.held, period.activity)
+  prove held == old_history.before_spills(file, opening.held, period.month)
+  spills_agree(file.envelopes, held, file.spills, budget.spills)
+}
+
+proof fn replay_agrees(file: OldFile, moved: Migration, at: Int) {
+  require old_budget.is_read_from(file, moved.budget), 0 <= at < moved.history.months.size
+  claim replays_month(file, moved, at)
+  decreases at
+
+  months = moved.history.months
+  dates = months.map(month => month.month)
+  opening = if at == 0 { moved.budget.opening } else { months[at - 1].old_month.closing }
+  if at > 0 { replay_agrees(file, moved, at - 1) }
+  month_agrees(file, moved.budget, moved.budget.periods[at], opening, months[at].old_month.closing)
+  prove dates[..at + 1][..at] == dates[..at]
+  prove opening.held == old_history.held_after(file, dates[..at])
+  prove opening.unassigned == old_history.unassigned_after(file, dates[..at])
+}
