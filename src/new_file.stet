@@ -9,6 +9,7 @@ import ./old_file { Income, Kind, OldFile }
 import ./rewrite
 import ./notices
 import ./old_budget
+import ./old_history
 import ./promises
 
 part proofs/new_file
@@ -117,6 +118,8 @@ pub fn convert(file: OldFile, max_categories: Int) -> NewFile {
   }
 
   claim if succeeds { promises.means_the_same(file, result) }
+  claim if succeeds { promises.plays_in_new_app(result) }
+  claim if succeeds { promises.loses_no_money(file, result) }
 
   claim if succeeds {
     every month in result.months {
@@ -144,6 +147,11 @@ pub fn convert(file: OldFile, max_categories: Int) -> NewFile {
   proof choices_are_kept(file, source, saved)
   proof purchases_are_right(file, source, saved)
   proof months_are_right(file, source, saved)
+  proof money_is_kept(file, source, saved)
+  prove every at in 0..saved.months.size { promises.plays_month(saved, at) } by {
+    month_plays(file, source, saved, at)
+  }
+
   saved
 }
 

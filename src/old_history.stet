@@ -48,6 +48,10 @@ pub spec fn spent_from(purchases: [Purchase], envelope: Str, month: YearMonth) -
   })
 }
 
+pub spec fn all_spent_in(purchases: [Purchase], month: YearMonth) -> Money {
+  purchases.sum(entry => if is_in(entry.date, month) { entry.amount } else { Money(0) })
+}
+
 // Each list of balances has one for each of the file's envelopes, in their order.
 pub spec fn balance_of(name: Str, envelopes: [Envelope], held: [Money]) -> Money {
   at = envelopes.find_where(envelope => same_name(envelope.name, name)) else return 0

@@ -2,7 +2,7 @@
 // These definitions go by what's written in the two files, and call none of the program's code.
 import time { YearMonth }
 import ./ledger { Money }
-import ./new_file { Category, Month, NewFile }
+import ./new_file { Category, Month, NewFile, Purchase }
 import ./old_file { Envelope, OldFile, all_differ, same_name }
 import ./old_history
 
@@ -110,5 +110,65 @@ pub spec fn matches_old_app(
 pub spec fn means_the_same(file: OldFile, saved: NewFile) -> Bool {
   old_history.covers(file, months_of(saved)) and every at, month in saved.months {
     matches_old_app(file, months_of(saved)[..at + 1], saved.categories, month)
+  }
+}
+
+pub spec fn spent_in(purchases: [Purchase], category: Text, month: YearMonth) -> Money {
+  purchases.sum(entry => {
+    if old_history.is_in(entry.date, month) and entry.category == category {
+      entry.amount
+    } else {
+      Money(0)
+    }
+  })
+}
+
+// Given what each category and unassigned money began with, the new app's rules end the month with
+// the figures that are saved.
+pub spec fn follows_new_rules(
+  saved: NewFile,
+  held: [Money],
+  unassigned: Money,
+  month: Month,
+) -> Bool {
+  held.size == month.lines.size
+    and month.unassigned
+      == unassigned
+        + old_history.income_in(saved.income, month.month)
+        - month.lines.sum(line => line.allocation)
+        + held.sum(balance => min(balance, 0))
+    and every at, line in month.lines {
+      line.spent == spent_in(saved.purchases, line.category, month.month)
+        and line.balance == max(held[at], 0) + line.allocation - line.spent
+    }
+}
+
+pub spec fn plays_month(saved: NewFile, at: Int) -> Bool {
+  month = saved.months.get(at) else return false
+  if saved.months.get(at - 1) is some(last) {
+    follows_new_rules(saved, last.lines.map(line => line.balance), last.unassigned, month)
+  } else {
+    follows_new_rules(
+      saved,
+      saved.categories.map(each => each.opening),
+      saved.opening_unassigned,
+      month,
+    )
+  }
+}
+
+// Entering the saved income, allocations and purchases in the new app gives the saved balances.
+pub spec fn plays_in_new_app(saved: NewFile) -> Bool {
+  every at in 0..saved.months.size { plays_month(saved, at) }
+}
+
+// The harm to rule out, whatever either app's rules are: money never appears or disappears.
+pub spec fn loses_no_money(file: OldFile, saved: NewFile) -> Bool {
+  at_first = file.opening_unassigned + file.envelopes.sum(envelope => envelope.opening)
+  every at, month in saved.months {
+    month.total
+      == (saved.months.get(at - 1)?.total else at_first)
+        + old_history.income_in(file.income, month.month)
+        - old_history.all_spent_in(file.purchases, month.month)
   }
 }

@@ -65,11 +65,7 @@ spec fn is_entry_for(entry: Purchase, moved: Migration, purchase: old_budget.Pur
 
 proof fn purchases_are_right(file: OldFile, moved: Migration, saved: NewFile) {
   require old_budget.is_read_from(file, moved.budget), describes_all(saved.categories, moved)
-  require saved.purchases.size == moved.budget.purchases.size
-  require every at, entry in saved.purchases {
-    is_entry_for(entry, moved, moved.budget.purchases[at])
-  }
-
+  require lists_purchases(saved.purchases, moved)
   claim promises.keeps_purchases(file, saved)
 }
 
@@ -135,5 +131,150 @@ proof fn months_are_right(file: OldFile, moved: Migration, saved: NewFile) {
     promises.matches_old_app(file, months[..at + 1], saved.categories, month)
   } by {
     month_is_right(file, moved, saved, at)
+  }
+}
+
+// Adding up the marked envelopes' spending is the same as adding up their purchases.
+proof fn spending_adds_up(
+  envelopes: [old_file.Envelope],
+  written: [old_file.Purchase],
+  purchases: [old_budget.Purchase],
+  is_marked: [Bool],
+  month: time.YearMonth,
+) {
+  require old_budget.same_purchases(written, purchases, envelopes), is_marked.size == envelopes.size
+  claim marked_spending(envelopes, written, is_marked, month)
+    == marked_purchases(purchases, is_marked, month)
+  decreases written.size
+
+  if written.size > 0 {
+    last = written.size - 1
+    purchase = purchases[last]
+    cents = marked_amount(purchase, is_marked, month).units
+    spending_adds_up(envelopes, written[..last], purchases[..last], is_marked, month)
+    rewrite.sum_of_one(envelopes.size, purchase.envelope, cents)
+    prove every at, envelope in envelopes {
+      old_history.spent_from(written, envelope.name, month)
+        == old_history.spent_from(written[..last], envelope.name, month)
+          + if at == purchase.envelope and old_history.is_in(purchase.date, month) {
+            purchase.amount
+          } else {
+            Money(0)
+          }
+    }
+  }
+}
+
+spec fn marked_spending(
+  envelopes: [old_file.Envelope],
+  written: [old_file.Purchase],
+  is_marked: [Bool],
+  month: time.YearMonth,
+) -> Money {
+  range_list(0, envelopes.size).sum(at => {
+    if is_marked.get(at) == true {
+      old_history.spent_from(written, envelopes[at].name, month)
+    } else {
+      Money(0)
+    }
+  })
+}
+
+spec fn marked_amount(
+  purchase: old_budget.Purchase,
+  is_marked: [Bool],
+  month: time.YearMonth,
+) -> Money {
+  if old_history.is_in(purchase.date, month) and is_marked.get(purchase.envelope) == true {
+    purchase.amount
+  } else {
+    0
+  }
+}
+
+spec fn marked_purchases(
+  purchases: [old_budget.Purchase],
+  is_marked: [Bool],
+  month: time.YearMonth,
+) -> Money {
+  purchases.sum(purchase => marked_amount(purchase, is_marked, month))
+}
+
+spec fn lists_purchases(entries: [Purchase], moved: Migration) -> Bool {
+  entries.size == moved.budget.purchases.size
+    and every at, entry in entries { is_entry_for(entry, moved, moved.budget.purchases[at]) }
+}
+
+proof fn category_spends(
+  file: OldFile,
+  moved: Migration,
+  entries: [Purchase],
+  period: old_budget.Period,
+  category: Int,
+) {
+  require old_budget.same_purchases(file.purchases, moved.budget.purchases, file.envelopes)
+  require file.envelopes == moved.budget.envelopes, old_budget.adds_up(file, period)
+  require lists_purchases(entries, moved), 0 <= category < moved.names.size
+  claim grouping.share(moved.grouping.category_of, period.activity.spent, category)
+    == promises.spent_in(entries, moved.names[category], period.month)
+
+  is_member = moved.grouping.category_of.map(home => home == category)
+  spending_adds_up(file.envelopes, file.purchases, moved.budget.purchases, is_member, period.month)
+  prove grouping.share(moved.grouping.category_of, period.activity.spent, category)
+    == marked_spending(file.envelopes, file.purchases, is_member, period.month)
+  prove every at, entry in entries {
+    (entry.category == moved.names[category]) == is_member[moved.budget.purchases[at].envelope]
+  }
+}
+
+proof fn household_spends(
+  file: OldFile,
+  purchases: [old_budget.Purchase],
+  period: old_budget.Period,
+) {
+  require old_budget.same_purchases(file.purchases, purchases, file.envelopes)
+  require old_budget.adds_up(file, period)
+  claim period.activity.spent.sum() == old_history.all_spent_in(file.purchases, period.month)
+
+  all = file.envelopes.map(_ => true)
+  spending_adds_up(file.envelopes, file.purchases, purchases, all, period.month)
+  prove period.activity.spent.sum()
+    == marked_spending(file.envelopes, file.purchases, all, period.month)
+}
+
+proof fn month_plays(file: OldFile, moved: Migration, saved: NewFile, at: Int) {
+  require old_budget.is_read_from(file, moved.budget), describes_all(saved.categories, moved)
+  require shows_all(saved.months, moved), lists_purchases(saved.purchases, moved)
+  require saved.income == file.income, saved.opening_unassigned == file.opening_unassigned
+  require 0 <= at < saved.months.size
+  claim promises.plays_month(saved, at)
+
+  month = moved.history.months[at]
+  entry = saved.months[at]
+  prove every category, line in entry.lines {
+    line.spent == promises.spent_in(saved.purchases, line.category, entry.month)
+  } by {
+    category_spends(file, moved, saved.purchases, moved.budget.periods[at], category)
+  }
+
+  opening = if at == 0 {
+    moved.history.new_opening
+  } else {
+    moved.history.months[at - 1].new_closing
+  }
+
+  prove saved.categories.map(each => each.opening) == moved.history.new_opening.held
+  prove entry.lines.map(line => line.allocation) == month.new_activity.allocated
+  prove promises.follows_new_rules(saved, opening.held, opening.unassigned, entry)
+}
+
+proof fn money_is_kept(file: OldFile, moved: Migration, saved: NewFile) {
+  require old_budget.is_read_from(file, moved.budget), shows_all(saved.months, moved)
+  claim promises.loses_no_money(file, saved)
+
+  prove every period in moved.budget.periods {
+    period.activity.spent.sum() == old_history.all_spent_in(file.purchases, period.month)
+  } by {
+    household_spends(file, moved.budget.purchases, period)
   }
 }

@@ -12,7 +12,7 @@ spec fn cents_in(category_of: [Size], category: Int, envelope: Int, amount: Mone
   if category_of.get(envelope) == category { amount.units } else { 0 }
 }
 
-proof fn sum_of_one(count: Int, at: Int, value: Int) {
+pub proof fn sum_of_one(count: Int, at: Int, value: Int) {
   claim range_list(0, count).sum(i => if i == at { value } else { 0 })
     == if 0 <= at < count { value } else { 0 }
   decreases count
