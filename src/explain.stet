@@ -13,6 +13,8 @@ fn breakdown(migration: Migration, members: [Size], amounts: [Money]) -> Text {
 
 // Says what a category was made from, unless it's just the old envelope.
 pub fn category(migration: Migration, at: Size) -> List<Text> {
+  claim if migration.grouping.members(at).size > 1 { result.size > 0 }
+
   members = migration.grouping.members(at)
   if members is [only] {
     old_name = migration.envelope_name(only)
@@ -52,6 +54,8 @@ fn adjustment(migration: Migration, change: Adjustment) -> Text {
 }
 
 fn allocation(migration: Migration, rewritten: Allocation) -> List<Text> {
+  claim if rewritten.adjustments.size > 0 { result.size > rewritten.adjustments.size }
+
   Allocation { was, adjustments, now } = rewritten
   if adjustments.is_empty() { return [] }
 
@@ -72,6 +76,10 @@ fn allocation(migration: Migration, rewritten: Allocation) -> List<Text> {
 
 // Explains one category's figures for one month. It's empty if they're the old envelope's own.
 pub fn line(migration: Migration, month: Month, at: Size) -> List<Text> {
+  claim if migration.grouping.members(at).size > 1 or month.allocations[at].adjustments.size > 0 {
+    result.size > 0
+  }
+
   changes = allocation(migration, month.allocations[at])
   members = migration.grouping.members(at)
   if members.size == 1 { return changes }

@@ -172,3 +172,14 @@ pub spec fn loses_no_money(file: OldFile, saved: NewFile) -> Bool {
         - old_history.all_spent_in(file.purchases, month.month)
   }
 }
+
+// A changed allocation comes with an explanation, and so does every figure that's combined.
+pub spec fn explains_changes(saved: NewFile) -> Bool {
+  every at, category in saved.categories {
+    is_combined = category.old_envelopes.size > 1
+    (not is_combined or category.explanation.size > 0) and every month in saved.months {
+      month.lines.get(at) is some(line)
+        and if is_combined or line.allocation != line.old_allocation { line.explanation.size > 0 }
+    }
+  }
+}

@@ -1,12 +1,16 @@
 // The stages of the move go by positions, and the promises by names. These lemmas join the two.
 part of new_file
 
+import ../new_rules
+
 // A saved category stands for the grouping's category at this position.
 spec fn describes(category: Category, moved: Migration, at: Int) -> Bool {
   0 <= at < moved.grouping.categories.size
     and category.name == moved.names[at]
     and category.kind == moved.grouping.categories[at].kind
     and category.opening == moved.history.new_opening.held[at]
+    and category.old_envelopes.size == moved.grouping.members(at).size
+    and (category.old_envelopes.size <= 1 or category.explanation.size > 0)
     and old_file.all_differ(category.old_envelopes)
     and (every member in category.old_envelopes {
       any envelope in moved.budget.envelopes { envelope.name == member }
@@ -82,6 +86,9 @@ spec fn shows(entry: Month, moved: Migration, month: rewrite.Month) -> Bool {
         and month.allocations.get(at)?.was == line.old_allocation
         and month.new_activity.allocated.get(at) == line.allocation
         and month.new_activity.spent.get(at) == line.spent
+        and if moved.grouping.members(at).size > 1 or month.allocations[at].adjustments.size > 0 {
+          line.explanation.size > 0
+        }
     }
 }
 
@@ -265,6 +272,9 @@ proof fn month_plays(file: OldFile, moved: Migration, saved: NewFile, at: Int) {
 
   prove saved.categories.map(each => each.opening) == moved.history.new_opening.held
   prove entry.lines.map(line => line.allocation) == month.new_activity.allocated
+  prove new_rules.resets_shortfalls(opening, month.new_activity, month.new_closing)
+  prove entry.lines.sum(line => line.allocation) == month.new_activity.allocated.sum()
+  prove entry.income == old_history.income_in(saved.income, entry.month)
   prove promises.follows_new_rules(saved, opening.held, opening.unassigned, entry)
 }
 
@@ -276,5 +286,18 @@ proof fn money_is_kept(file: OldFile, moved: Migration, saved: NewFile) {
     period.activity.spent.sum() == old_history.all_spent_in(file.purchases, period.month)
   } by {
     household_spends(file, moved.budget.purchases, period)
+  }
+}
+
+proof fn changes_are_explained(moved: Migration, saved: NewFile) {
+  require describes_all(saved.categories, moved), shows_all(saved.months, moved)
+  claim promises.explains_changes(saved)
+
+  prove every at, entry in saved.months {
+    every category, line in entry.lines {
+      if line.allocation != line.old_allocation {
+        moved.history.months[at].allocations[category].adjustments.size > 0
+      }
+    }
   }
 }
