@@ -12,6 +12,7 @@ import ./report
 
 // `save` is the only code that changes a file.
 claim never uses files except [files.read, save]
+claim never uses save except [run]
 
 // Moves an envelope budget to an app that resets shortfalls and allows fewer categories.
 data Options {
@@ -37,6 +38,10 @@ data Failure { trouble: Trouble, message: Text }
 fn failure(trouble: Trouble, message: Str) -> Failure { Failure { trouble, message } }
 
 fn convert(source: [u8], max_categories: Int) -> new_file.NewFile {
+  claim if succeeds {
+    new_file.convert(old_file.parse(source), max_categories) == result
+  }
+
   new_file.convert(old_file.parse(source), max_categories) catch e {
     fail match e {
       json.Error(error) => failure(:bad_input, "the old budget can't be read: {error}")
@@ -49,7 +54,17 @@ fn convert(source: [u8], max_categories: Int) -> new_file.NewFile {
 
 fn save(out: Path, old_budget: Path, contents: Str) {
   // The old budget is never written over, under any of its names.
-  claim before io.save(_, _, _) { io.is_same_file(out, old_budget) returned false }
+  claim before io.save(path, _, _) {
+    path == out and io.is_same_file(out, old_budget) returned false
+  }
+
+  // It makes one write, which is the atomic kind, and doesn't hide its failure.
+  claim never uses files except [files.read, io.save]
+  claim before io.save(_, bytes, durable) {
+    bytes == contents.bytes and durable and not io.save called
+  }
+
+  claim if succeeds { io.save returned _ }
 
   is_old_budget = io.is_same_file(out, old_budget) catch e { fail failure(:not_written, "{e}") }
   if is_old_budget {
@@ -60,6 +75,26 @@ fn save(out: Path, old_budget: Path, contents: Str) {
 }
 
 fn run(options: Options) {
+  // What's saved is the conversion of the file that was named, and it goes where it was asked to.
+  claim before convert(source, limit) {
+    limit == options.max_categories and any io.read(_, _) returned bytes { bytes == source }
+  }
+
+  claim before save(_, _, contents) {
+    any convert(_, _) returned new_budget {
+      any new_file.NewFile.encode(encoded) returned text {
+        encoded == new_budget and text == contents
+      }
+    }
+  }
+
+  claim before io.read(path, _) { path == options.old_budget.path() }
+  claim before save(out, old_budget, _) {
+    options.out is some(asked) and out == asked.path() and old_budget == options.old_budget.path()
+  }
+
+  claim if succeeds and options.out is not none { save returned _ }
+
   source = io.read(options.old_budget.path()) catch e { fail failure(:bad_input, "{e}") }
   new_budget = convert(source, options.max_categories)
   if options.out is some(out) {
@@ -72,6 +107,8 @@ fn run(options: Options) {
 }
 
 fn main() -> u8 {
+  claim save.calls.size <= 1
+
   options = cli.read<Options>("rebudget") catch e { return cli.report(e) }
   run(options) catch e {
     return io.report(e.trouble.exit_code, "rebudget: {system.unquoted_line(e.message)}")

@@ -157,4 +157,8 @@ pub fn convert(file: OldFile, max_categories: Int) -> NewFile {
   saved
 }
 
-pub fn NewFile.encode(self) -> Text { json.pretty(json.encode(self)) + "\n" }
+pub fn NewFile.encode(self) -> Text {
+  claim json.try_decode<NewFile>(result) == self
+
+  json.pretty(json.encode(self)) + "\n"
+}
