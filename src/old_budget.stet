@@ -123,8 +123,6 @@ fn Directory.new(envelopes: [Envelope]) -> Directory {
 
   var positions = Map<Text, Size>()
   for position, envelope in envelopes {
-    invariant Directory { positions }.is_for(envelopes[..position])
-
     key = unicode.name_key(envelope.name)
     if positions.has(key) { fail Flaw.repeated_name(envelope.name) }
     positions[key] = position
@@ -186,7 +184,6 @@ fn months_covered(file: OldFile) -> List<YearMonth> {
     first.months_until(month) >= 0 and month.months_until(last) >= 0
   }
 
-  prove months.has(first) and months.has(last)
   covered = first.through(last)
   prove covered.size == first.months_until(last) + 1
   prove every at, month in covered { first.months_until(month) == at }

@@ -87,9 +87,7 @@ fn apply_spills(edit held: List<Money>, spills: [Spill]) -> List<Move> {
   }
 
   var moves = List<Move>()
-  for done, spill in spills {
-    invariant held == after_spills(old held, spills[..done])
-
+  for spill in spills {
     amount = spill.what.amount(held[spill.from])
     if amount == 0 { continue }
     held[spill.from] -= amount

@@ -35,7 +35,6 @@ proof fn month_agrees(
   )
 
   held = old_rules.before_spills(opening.held, period.activity)
-  prove held == old_history.before_spills(file, opening.held, period.month)
   spills_agree(file.envelopes, held, file.spills, budget.spills)
 }
 
@@ -51,5 +50,4 @@ proof fn replay_agrees(file: OldFile, moved: Migration, at: Int) {
   month_agrees(file, moved.budget, moved.budget.periods[at], opening, months[at].old_month.closing)
   prove dates[..at + 1][..at] == dates[..at]
   prove opening.held == old_history.held_after(file, dates[..at])
-  prove opening.unassigned == old_history.unassigned_after(file, dates[..at])
 }

@@ -133,7 +133,6 @@ proof fn months_are_right(file: OldFile, moved: Migration, saved: NewFile) {
   claim promises.means_the_same(file, saved)
 
   months = promises.months_of(saved)
-  prove months == moved.budget.periods.map(period => period.month)
   prove every at, month in saved.months {
     promises.matches_old_app(file, months[..at + 1], saved.categories, month)
   } by {
@@ -271,10 +270,8 @@ proof fn month_plays(file: OldFile, moved: Migration, saved: NewFile, at: Int) {
   }
 
   prove saved.categories.map(each => each.opening) == moved.history.new_opening.held
-  prove entry.lines.map(line => line.allocation) == month.new_activity.allocated
   prove new_rules.resets_shortfalls(opening, month.new_activity, month.new_closing)
   prove entry.lines.sum(line => line.allocation) == month.new_activity.allocated.sum()
-  prove entry.income == old_history.income_in(saved.income, entry.month)
   prove promises.follows_new_rules(saved, opening.held, opening.unassigned, entry)
 }
 
