@@ -80,6 +80,29 @@ test "a mistake in the file or the options is named" with scenarios {
   })
 }
 
+test "a flaw in the budget as a whole is named" with scenarios {
+  (written, mistake, message) = each(
+    (`"name": "Treats"`, `"name": " food"`, `two envelopes are called " food"`),
+    (`"into": "Treats"`, `"into": "FOOD"`, `"Food" can't spill into itself`),
+    ("900.00", "1000000000000000", "the amounts add up to more than 1,000,000,000,000,000.00"),
+  )
+  with_tool(() => {
+    write_file("flawed.json", pension.replace(written, mistake))
+    expect run_command("flawed.json -n 5 -o new.json") == refusal(2, message)
+    expect read_file("new.json") is none
+  })
+}
+
+test "an earlier new budget is replaced by a run that succeeds, and by no other" with scenarios {
+  with_tool(() => {
+    write_file("new.json", "earlier")
+    expect run_command("old.json -n 2 -o new.json").exit_code == 1
+    expect read_file("new.json") == "earlier"
+    expect run_command("old.json -n 5 -o new.json").exit_code == 0
+    expect read_file("new.json") == convert(pension, 5).encode()
+  })
+}
+
 test "the old budget is never written over" with scenarios {
   with_tool(() => {
     expect run_command("old.json -n 5 -o ./old.json")
@@ -90,6 +113,13 @@ test "the old budget is never written over" with scenarios {
 
 test "whatever fails, the new budget is whole or absent" with scenarios {
   with_tool(() => check_all_or_nothing("old.json -n 5 -o new.json"))
+}
+
+test "whatever fails, an earlier new budget is kept or wholly replaced" with scenarios {
+  with_tool(() => {
+    write_file("new.json", "earlier")
+    check_all_or_nothing("old.json -n 5 -o new.json")
+  })
 }
 
 test "two runs that save to one file act as if one came after the other" with scenarios {

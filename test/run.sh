@@ -21,3 +21,12 @@ for link in soft.json hard.json; do
   grep -qF 'names the old budget' err
 done
 cmp old.json original.json
+
+# A report that can't be written is an error, and the new budget has been saved by then.
+if [ -w /dev/full ]; then
+  code=0
+  "$PROGRAM" old.json --max-categories 1 --out again.json > /dev/full 2> err || code=$?
+  [ "$code" = 3 ]
+  grep -qF 'the report is incomplete' err
+  cmp again.json new.json
+fi
