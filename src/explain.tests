@@ -53,6 +53,11 @@ test "changes that cancel out are still listed" {
   sentences = first_month(moved([food, treats], [food_leftover, back], 2), 0)
   expect sentences[0] == "The allocation stays at 10.00, since its changes cancel out."
   expect sentences.size == 3
+
+  result = moved([food, treats], [food_leftover, back], 2)
+  handed_back = Allocation { ..result.history.months[0].allocations[0], was: -10, now: -10 }
+  expect allocation(result, handed_back)[0]
+    == "The allocation stays at -10.00, since its changes cancel out."
 }
 
 test "a combined category shows each envelope's part" {

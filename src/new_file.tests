@@ -117,6 +117,8 @@ fn check_reasons(category: Category, line: Line, opening: Int, transfers: [Trans
 
   (was, now) = (written(line.old_allocation.units), written(line.allocation.units))
   expect line.explanation.has("The allocation changes from {was} to {now}.") == (was != now)
+  expect line.explanation.has("The allocation stays at {was}, since its changes cancel out.")
+    == (was == now and not reasons.is_empty())
   expect line.explanation.any(sentence => sentence.starts_with("An allocation below zero"))
     == (line.allocation < 0 and not reasons.is_empty())
   expect line.explanation.is_empty() == (reasons.is_empty() and category.old_envelopes.size == 1)
@@ -189,6 +191,20 @@ fn groups_in(file: OldFile) -> List<List<Envelope>> {
 
 fn is_chosen(group: [Envelope]) -> Bool { group.any(envelope => envelope.category is not none) }
 
+// A category says what it was made from, unless it's one envelope under its own name.
+fn check_origin(file: OldFile, category: Category) {
+  if category.old_envelopes is [only] {
+    renamed: List<Text> = ["This is {only}, under the name that you chose."]
+    expect category.explanation == if only == category.name { [] } else { renamed }
+    return
+  }
+
+  members = category.old_envelopes.map(name => envelope_called(file, name))
+  why = if is_chosen(members) { "as you asked" } else { "to fit the limit" }
+  expect category.explanation[0]
+    == "It combines {members.size} envelopes for {members[0].kind.label}, {why}."
+}
+
 fn check_categories(file: OldFile, saved: NewFile, limit: Int) {
   expect saved.categories.size == min(limit, groups_in(file).size)
   expect Set.of(saved.categories.map(category => key(category.name))).size == saved.categories.size
@@ -198,6 +214,8 @@ fn check_categories(file: OldFile, saved: NewFile, limit: Int) {
     homes = saved.categories.filter(category => category.old_envelopes.has(envelope.name))
     expect homes.map(category => category.kind) == [envelope.kind]
   }
+
+  for category in saved.categories { check_origin(file, category) }
 
   // A category that the household chose has that name, and just the envelopes that asked for it.
   for group in groups_in(file) {

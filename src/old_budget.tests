@@ -57,3 +57,14 @@ test "amounts that might overflow are refused, even if they cancel out" {
     payment + each("-500000000000000.01", "-92233720368547758.08")
   ) fails :too_much_money
 }
+
+test "every sort of entry counts toward that limit" {
+  entry = each(
+    `"income": [{"date": "2026-01-01", "amount": 0.01}]`,
+    `"allocations": [{"month": "2026-01", "envelope": "Tax", "amount": 0.01}]`,
+    `"purchases": [{"date": "2026-01-31", "envelope": "Food", "amount": -0.01}]`,
+    `"spills": [{"from": "Tax", "into": "Food", "what": "leftover", "above": 0.01}]`,
+  )
+  expect budget_with(entry + `, "opening_unassigned": 999999999999999.99`) succeeds
+  expect budget_with(entry + `, "opening_unassigned": 1000000000000000`) fails :too_much_money
+}
