@@ -19,7 +19,8 @@
 2. Money that we set aside means the same: each new category ends each month with just what its old
    envelopes held, and unassigned money ends it unchanged.
 3. Every purchase keeps its date and its amount. None is lost, and none is added.
-4. Money for a yearly bill is never merged into an everyday envelope.
+4. Money for a yearly bill is never merged into an everyday envelope. The new budget tells its
+   categories apart by name, so no two of them have the same one.
 5. The new budget has no more categories than the new app allows.
 6. Every figure that changed is explained, and the explanation adds up.
 7. Our old budget's file is never changed, and we never get half of a new one.

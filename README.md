@@ -51,18 +51,38 @@ to keep an envelope by itself, give it its own name as its `category`.
 | `notices` | What to watch for from now on, such as a spill that no longer happens |
 
 ## What's proved, and what's tested
-Proved, for every budget that the program converts:
-- Each month ends with the same total under both apps' rules, to the cent, and only income and
-  spending change it.
-- Each category ends each month with just what its envelopes held, and unassigned money is the same.
-- The new budget lists the same purchases, with the same dates and amounts.
-- Every envelope is grouped into one category of its own kind, so a yearly bill is never grouped
-  with everyday spending. There are no more categories than the limit.
-- Each new allocation is the old one plus its adjustments.
-- The only write is one save, made after checking that its file isn't the old budget.
+The proofs start from the old budget's entries as they were parsed, and end at the JSON that's handed
+to the one save. [src/promises.stet](src/promises.stet) has the rules about the two files, and
+[src/old_history.stet](src/old_history.stet) the old app's rules that they're judged by.
 
-Only tested, mostly by playing generated budgets and their saved files in a separate model of both
-apps: reading the file and adding up its entries by month, how much a spill moves, which envelopes
-are chosen and that a budget which can fit does, the names on categories and purchases, the wording
-of the explanations, and writing the JSON and the report. A simulation tests that a crash leaves no
-half-written file. Arithmetic is checked for overflow as it runs.
+Proved, for every budget that the program converts:
+- Each saved month has the same total in both apps, to the cent, and only that month's income and
+  purchases change it. The months run from the first entry's to the last's.
+- Each saved category opens, and ends each month, with just what its envelopes held under the old
+  app's rules, spills included. Unassigned money is the same, and so are the old allocations.
+- Playing the saved income, allocations and purchases under the new app's rules gives the saved
+  spending, balances and unassigned money.
+- The income and the purchases are the same, in the same order. Each purchase keeps its date, amount
+  and payee, and is under the name of the category that lists its envelope.
+- Each envelope is listed by just one category, which is of its own kind, and no two categories have
+  the same name. So no category, and no name, stands for both a yearly bill and everyday money.
+- A category that you chose has that name, and just the envelopes that asked for it. There are no
+  more categories than the limit.
+- Each new allocation is the old one plus its adjustments. If it changed, or its category combines
+  envelopes, it's saved with an explanation. What the sentences say is only tested.
+- The saved JSON reads back as that budget. It's the only write, and goes to `--out` after a check
+  that this isn't the old budget. Another program could still swap the files after that check.
+
+The proofs say nothing about a run that's refused or panics. They rely on Stet's library for which
+names count as the same, and on the reading of both apps' rules that NOTES.md gives.
+
+Only tested, mostly on generated budgets against separate models:
+- Parsing the old file, which budgets are refused, and that one which can fit does.
+- Which envelopes are combined to fit the limit, that no more are than it needs, and the names that
+  are made up for them.
+- The words and figures in the explanations and the notices.
+- The printed report, which is read back and compared with the saved budget, signs included.
+- The exit codes, and, in a simulation, that a crash leaves no half-written file.
+
+Checked as it runs: arithmetic for overflow, and positions in lists. Tests reach the most money that
+a file may hold.
