@@ -40,3 +40,16 @@ test "a shortfall in the last month comes with advice for the next" {
   ]
   expect notices_for(0, []) == []
 }
+
+test "a notice says where an envelope went, even if a yearly bill now has its name" {
+  envelopes = [
+    Envelope { name: "Car", kind: :everyday, category: "Fuel" },
+    Envelope { name: "Road tax", kind: :yearly_bill, opening: 240, category: "Car" },
+    Envelope { name: "Treats", kind: :everyday, category: none },
+  ]
+  file = OldFile { envelopes, spills: [spill("Car", "Treats", :leftover)] }
+  expect list(migration.migrate(file, 3)) == [
+    "A leftover in Car (now in the category Fuel) will no longer spill into Treats. From now on, "
+      + "move that money yourself.",
+  ]
+}
