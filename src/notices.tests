@@ -1,6 +1,8 @@
 import time { YearMonth }
 import ./ledger { Money }
+import ./new_file
 import ./old_file { Allocation, Envelope, OldFile, Spill, Spilled }
+import ./samples { Limit, Sample }
 
 // The notices for one quiet month, which Food opens with `food` and Tax with 100.
 fn notices_for(food: Money, spills: [Spill]) -> List<Text> {
@@ -52,4 +54,35 @@ test "a notice says where an envelope went, even if a yearly bill now has its na
     "A leftover in Car (now in the category Fuel) will no longer spill into Treats. From now on, "
       + "move that money yourself.",
   ]
+}
+
+// The two places that a notice about a spill names. The other notices name just a category.
+fn places_in(notice: Str) -> List<Text> {
+  if notice.cut_text(" will no longer spill into ") is (start, some(rest)) {
+    from = start.cut_text(" in ").1 else panic("it says where the money was")
+    return [from, rest.cut_text(". ").0]
+  }
+
+  (_, some(rest)) = notice.cut_text(" from the yearly bill ") else return []
+  (bill, some(other)) = rest.cut_text(". ").0.cut_text(" to ") else panic("it says where it went")
+  [bill, other]
+}
+
+// The household follows the notices in the new app, where they can only find money by category.
+test "each notice leads to the categories that hold its money" (sample: Sample, limit: Limit) {
+  // The tests of new_file check which budgets are refused.
+  saved = new_file.convert(sample.file(), limit) catch _ { return }
+  for notice in saved.notices {
+    places = places_in(notice)
+    expect places.size == 2 or saved.categories.any(each => notice.starts_with("{each.name} ends "))
+    for place in places {
+      (envelope, aside) = place.cut_text(" (now in the category ")
+      looked_up = aside?.strip_suffix(")") else envelope
+      home = saved.categories.first_where(each => each.old_envelopes.has(envelope))
+      expect home?.name == looked_up
+
+      // Without an aside, they'd take all of the category's money to be that envelope's.
+      expect (aside is none) == (home?.old_envelopes == [Text(looked_up)])
+    }
+  }
 }
