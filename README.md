@@ -48,7 +48,7 @@ to keep an envelope by itself, give it its own name as its `category`.
 | `categories` | Each one's `name`, `kind`, `old_envelopes`, `opening` balance and `explanation` |
 | `months` | Each `month`'s `income`, closing `unassigned` money, `total` and `old_total`, and its `lines`: a `category` with its `old_allocation`, new `allocation`, `spent`, `balance` and `explanation` |
 | `purchases` | The same purchases in the same order, each with its new `category` and its `old_envelope` |
-| `notices` | What to watch for from now on, such as a spill that no longer happens |
+| `notices` | What to watch for from now on, such as a spill that no longer happens. An envelope that was combined or renamed is given with its new category |
 
 ## What's proved, and what's tested
 The proofs start from the old budget's entries as they were parsed, and end at the JSON that's handed

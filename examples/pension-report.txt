@@ -64,5 +64,5 @@ Before you carry on
 ===================
 - Heating ends 18.05 overspent. Next month the new app will take that from
   unassigned money, so allocate that much less than usual to stay as you were.
-- Anything above 50.00 in Treats will no longer spill into Holiday. From now on,
-  move that money yourself.
+- Anything above 50.00 in Treats (now in the category Food + Treats) will no
+  longer spill into Holiday. From now on, move that money yourself.

@@ -146,12 +146,27 @@ fn check_parts(file: OldFile, month: time.YearMonth, category: Category, line: L
   expect line.explanation.has("The balance is {parts(category, name => old_app.balance(name))}.")
 }
 
-fn bill_notices(file: OldFile, month: time.YearMonth, transfers: [Transfer]) -> List<Text> {
+// An envelope's name, with its category unless that's just the same envelope.
+fn located(saved: NewFile, name: Str) -> Text {
+  home = saved.categories.first_where(each => lists(each, name)) else panic("it has a category")
+  if home.old_envelopes == [home.name] {
+    Text(name)
+  } else {
+    "{name} (now in the category {home.name})"
+  }
+}
+
+fn bill_notices(
+  file: OldFile,
+  saved: NewFile,
+  month: time.YearMonth,
+  transfers: [Transfer],
+) -> List<Text> {
   transfers.filter_map(transfer => {
     if envelope_called(file, transfer.giver).kind != :yearly_bill { return none }
     if envelope_called(file, transfer.receiver).kind == :yearly_bill { return none }
-    "In {month} the old app moved {written(transfer.cents)} from the yearly bill {transfer.giver} "
-      + "to {transfer.receiver}."
+    "In {month} the old app moved {written(transfer.cents)} from the yearly bill "
+      + "{located(saved, transfer.giver)} to {located(saved, transfer.receiver)}."
   })
 }
 
@@ -177,7 +192,9 @@ fn check_notices(file: OldFile, saved: NewFile, about_bills: [Text], new_app: Ap
     }
 
     (from, into) = (envelope_called(file, spill.from).name, envelope_called(file, spill.into).name)
-    notices.push("{what} in {from} will no longer spill into {into}.")
+    notices.push(
+      "{what} in {located(saved, from)} will no longer spill into {located(saved, into)}."
+    )
   }
 
   expect saved.notices.size == notices.size
@@ -250,7 +267,7 @@ fn check_months(file: OldFile, saved: NewFile) {
   for month in saved.months {
     openings = saved.categories.map(category => new_app.balance(category.name))
     transfers = play_old_month(edit old_app, file, month.month)
-    about_bills += bill_notices(file, month.month, transfers)
+    about_bills += bill_notices(file, saved, month.month, transfers)
     play_new_month(edit new_app, saved, month)
     expect new_app.total() == old_app.total() and month.total.units == old_app.total()
     expect month.old_total.units == old_app.total()

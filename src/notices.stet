@@ -3,15 +3,26 @@ import ./explain { amount }
 import ./migration { Migration }
 import ./old_rules { Move }
 
+// The household acts on a notice in the new app, where the envelope's name may be gone, or may
+// belong to another category.
+fn place(migration: Migration, envelope: Size) -> Text {
+  name = migration.envelope_name(envelope)
+  home = migration.grouping.category_of[envelope]
+  if migration.grouping.members(home).size == 1 and migration.names[home] == name { return name }
+  "{name} (now in the category {migration.names[home]})"
+}
+
 // Describes a move if it took money out of a yearly bill, for an envelope of another kind.
 fn move_out_of_bill(migration: Migration, move: Move) -> Text? {
   (giver, receiver) = if move.amount > 0 { (move.from, move.into) } else { (move.into, move.from) }
-  bill = migration.budget.envelopes[giver]
-  other = migration.budget.envelopes[receiver]
-  if bill.kind != :yearly_bill or other.kind == :yearly_bill { return none }
+  envelopes = migration.budget.envelopes
+  if envelopes[giver].kind != :yearly_bill or envelopes[receiver].kind == :yearly_bill {
+    return none
+  }
 
-  "the old app moved {amount(move.amount.abs())} from the yearly bill {bill.name} to "
-    + "{other.name}. The history keeps that move, so check that the bill is still covered."
+  "the old app moved {amount(move.amount.abs())} from the yearly bill {place(migration, giver)} "
+    + "to {place(migration, receiver)}. The history keeps that move, so check that the bill is "
+    + "still covered."
 }
 
 fn moves_out_of_bills(migration: Migration) -> List<Text> {
@@ -47,8 +58,8 @@ fn ended_spills(migration: Migration) -> List<Text> {
       :overspending => "Overspending"
     }
 
-    "{what} in {migration.envelope_name(spill.from)} will no longer spill into "
-      + "{migration.envelope_name(spill.into)}. From now on, move that money yourself."
+    "{what} in {place(migration, spill.from)} will no longer spill into "
+      + "{place(migration, spill.into)}. From now on, move that money yourself."
   })
 }
 

@@ -21,17 +21,22 @@ fn spill(from: old_file.Name, into: old_file.Name, what: Spilled) -> Spill {
 
 test "money that left a yearly bill is pointed out, whichever way it spilled" {
   expect notices_for(-30, [spill("Food", "Tax", :overspending)]) == [
-    "In 2026-03 the old app moved 30.00 from the yearly bill Tax to Food. The history keeps that "
-      + "move, so check that the bill is still covered.",
-    "Overspending in Food will no longer spill into Tax. From now on, move that money yourself.",
+    "In 2026-03 the old app moved 30.00 from the yearly bill Tax (now in the category Tax + "
+      + "Insurance) to Food. The history keeps that move, so check that the bill is still covered.",
+    "Overspending in Food will no longer spill into Tax (now in the category Tax + Insurance). "
+      + "From now on, move that money yourself.",
   ]
-  expect notices_for(0, [spill("Tax", "Food", :leftover)])[0]
-    .starts_with("In 2026-03 the old app moved 100.00 from the yearly bill Tax to Food.")
+  expect notices_for(0, [spill("Tax", "Food", :leftover)])[0].starts_with(
+    "In 2026-03 the old app moved 100.00 from the yearly bill Tax (now in the category Tax + "
+      + "Insurance) to Food."
+  )
 }
 
 test "money that went to a yearly bill is no cause for concern" {
-  expect notices_for(30, [spill("Food", "Tax", :leftover)])
-    == ["A leftover in Food will no longer spill into Tax. From now on, move that money yourself."]
+  expect notices_for(30, [spill("Food", "Tax", :leftover)]) == [
+    "A leftover in Food will no longer spill into Tax (now in the category Tax + Insurance). From "
+      + "now on, move that money yourself.",
+  ]
   expect notices_for(30, [spill("Tax", "Insurance", :leftover)]) == []
 }
 
