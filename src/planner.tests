@@ -151,3 +151,24 @@ test "allocations and spending both count as use, whatever their signs" {
 
   expect name_categories(fit(old_budget.from_file(file), 3)) == ["A", "B", "C + D"]
 }
+
+test "an envelope that's filled by spills isn't taken for an unused one" {
+  file = OldFile {
+    envelopes: [
+      envelope("Food", :everyday),
+      envelope("Roof", :savings),
+      envelope("Gifts", :savings, 120),
+      envelope("Books", :savings, 60),
+    ],
+    spills: [spill("Food", "Roof")],
+    allocations: [
+      old_file.Allocation {
+        month: time.YearMonth { year: 2026, month: 1 },
+        envelope: "Food",
+        amount: 4800,
+      },
+    ],
+  }
+
+  expect name_categories(fit(old_budget.from_file(file), 3)) == ["Food", "Roof", "Gifts + Books"]
+}
