@@ -1,4 +1,5 @@
 import time
+import ./new_file
 import ./old_file { Envelope, Name, OldFile }
 import ./samples { Limit, Sample }
 
@@ -72,20 +73,43 @@ fn key(name: Str) -> Text { name.trim().lower_ascii() }
 
 fn Group.has(self, name: Str) -> Bool { @names.has(key(name)) }
 
-fn Group.cents_used(self, file: OldFile) -> Int {
-  var net = Map<Text, Int>()  // entries in one month may cancel out
-  for entry in file.allocations.filter(each => @has(each.envelope)) {
-    net.get_or_insert("in {entry.month} {key(entry.envelope)}", 0) += entry.amount.units
+// Each amount that went into or out of each envelope, in cents. A month's allocations count as one,
+// and so do its purchases.
+fn changes_in(file: OldFile) -> Map<Text, List<Int>> {
+  var changes = Map<Text, List<Int>>()
+  for each in file.envelopes { changes[key(each.name)] = [each.opening.units] }
+
+  dated = file.income.map(entry => entry.date.year_month())
+    + file.allocations.map(entry => entry.month)
+    + file.purchases.map(entry => entry.date.year_month())
+  (some(first), some(last)) = (dated.min(), dated.max()) else return changes
+  for month in first.through(last) {
+    for name in changes.keys() {
+      allocated = file.allocations
+        .filter(entry => entry.month == month and key(entry.envelope) == name)
+        .sum(entry => entry.amount.units)
+      spent = file.purchases
+        .filter(entry => entry.date.year_month() == month and key(entry.envelope) == name)
+        .sum(entry => entry.amount.units)
+      changes.get_or_insert(name, []) += [allocated, -spent]
+    }
+
+    for rule in file.spills {
+      excess = changes.get_or_insert(key(rule.from), []).sum() - Money(rule.above else 0).units
+      if (rule.what is :leftover) != (excess > 0) { continue }
+      changes.get_or_insert(key(rule.from), []).push(-excess)
+      changes.get_or_insert(key(rule.into), []).push(excess)
+    }
   }
 
-  for entry in file.purchases.filter(each => @has(each.envelope)) {
-    month = entry.date.year_month()
-    net.get_or_insert("out {month} {key(entry.envelope)}", 0) += entry.amount.units
-  }
-
-  file.envelopes.filter(each => @has(each.name)).sum(each => each.opening.units.abs())
-    + net.values().sum(cents => cents.abs())
+  changes
 }
+
+fn Group.changes(self, file: OldFile) -> List<Int> {
+  changes_in(file).filter_map((name, amounts) => if @has(name) { amounts } else { none }).join([])
+}
+
+fn Group.cents_used(self, file: OldFile) -> i128 { @changes(file).sum(cents => i128(cents).abs()) }
 
 fn next_pair(file: OldFile, groups: [Group]) -> (Size, Size)? {
   for kind in [Kind.everyday, :savings, :yearly_bill] {
@@ -125,18 +149,52 @@ fn model_groups(file: OldFile, limit: Int) -> List<List<Text>> {
   groups.map(group => group.names.sorted())
 }
 
-test "the envelopes that are combined are those that a model chooses" (
-  sample: Sample,
-  limit: Limit,
-) {
+fn check_choice(file: OldFile, limit: Int) {
   // The tests of new_file check which budgets are refused.
-  file = sample.file()
   fitted = fit(old_budget.from_file(file), limit) catch _ { return }
   groups = List.filled_by(fitted.categories.size, category => {
     fitted.members(category).map(at => key(file.envelopes[at].name)).sorted()
   })
 
   expect groups == model_groups(file, limit)
+}
+
+test "the envelopes that are combined are those that a model chooses" (
+  sample: Sample,
+  limit: Limit,
+) {
+  check_choice(sample.file(), limit)
+}
+
+// Use only decides among three or more envelopes of a kind, which generated budgets seldom have.
+test "the least used savings are those that the model chooses" (sample: Sample) {
+  var file = sample.file()
+  for at, edit each in file.envelopes {
+    each.kind = if at == 0 { :everyday } else { :savings }
+    each.category = none
+  }
+
+  // A spill between two savings envelopes would decide it first.
+  everyday = key(file.envelopes[0].name)
+  file.spills.retain(rule => key(rule.from) == everyday or key(rule.into) == everyday)
+  for limit in 3..=4 { check_choice(file, limit) }
+}
+
+// Otherwise the model and the program could both overlook a way for money to reach an envelope.
+test "the money that the model counts as use accounts for every balance" (sample: Sample) {
+  // The tests of new_file check which budgets are refused.
+  file = sample.file()
+  saved = new_file.convert(file, 5) catch _ { return }
+  for at, category in saved.categories {
+    group = Group {
+      names: category.old_envelopes.map(name => key(name)),
+      kind: category.kind,
+      is_chosen: false,
+    }
+
+    balance = saved.months.last()?.lines[at].balance else category.opening
+    expect group.changes(file).sum() == balance.units
+  }
 }
 
 test "allocations and spending both count as use, whatever their signs" {
