@@ -35,7 +35,8 @@ It's a JSON file like [examples/pension.json](examples/pension.json). Only `enve
 ## Which envelopes are combined
 Only envelopes of one kind share a category, and no more are combined than the limit needs. Everyday
 envelopes go first, then savings, then yearly bills. Within a kind, those that spilled into each
-other go first, and then the two with the least money passing through.
+other go first, and then the two with the least money passing through. That's the opening balance
+and each month's allocation, spending and spills, all taken without their signs.
 
 To choose for yourself, give envelopes a `category`. Those with the same one are combined under that
 name, along with an envelope that has that name and no `category`. Nothing else is added to it, so

@@ -17,14 +17,29 @@ pub fn TooFewCategories.message(self) -> Text {
 // Money that's set aside loses the most by being pooled, so it comes last.
 const merge_order: [Kind] = [:everyday, :savings, :yearly_bill]
 
-// How much money has passed through each envelope.
-fn turnovers(budget: OldBudget) -> List<Money> {
-  List.filled_by(budget.envelopes.size, envelope => {
-    budget.opening.held[envelope].abs() + budget.periods.sum(period => {
-      period.activity.allocated[envelope].abs() + period.activity.spent[envelope].abs()
-    })
-  })
+// How many cents have passed through each envelope. Spills can move the same money again every
+// month, so the limit on a file's amounts doesn't keep this within Money.
+fn turnovers(budget: OldBudget) -> List<i128> {
+  var turnover = budget.opening.held.map(held => cents_in(held)), balances = budget.opening
+  for period in budget.periods {
+    for envelope, edit cents in turnover {
+      cents += cents_in(period.activity.allocated[envelope])
+      cents += cents_in(period.activity.spent[envelope])
+    }
+
+    month = old_rules.close_month(balances, period.activity, budget.spills)
+    for move in month.moves {
+      turnover[move.from] += cents_in(move.amount)
+      turnover[move.into] += cents_in(move.amount)
+    }
+
+    balances = month.closing
+  }
+
+  turnover
 }
+
+fn cents_in(amount: Money) -> i128 { i128(amount.units).abs() }
 
 fn may_merge(grouping: Grouping, category: Size, kind: Kind) -> Bool {
   grouping.categories[category].kind == kind and grouping.categories[category].chosen_name is none
@@ -52,7 +67,7 @@ fn joined_by_spill(grouping: Grouping, kind: Kind, spills: [Spill]) -> (Size, Si
 }
 
 // A tie goes to the category that's listed first.
-fn least_used(grouping: Grouping, kind: Kind, turnover: [Money]) -> (Size, Size)? {
+fn least_used(grouping: Grouping, kind: Kind, turnover: [i128]) -> (Size, Size)? {
   claim if result is some(pair) { is_pair_of(grouping, pair, kind) }
 
   var candidates = List<Size>()
@@ -60,7 +75,9 @@ fn least_used(grouping: Grouping, kind: Kind, turnover: [Money]) -> (Size, Size)
     if may_merge(grouping, category, kind) { candidates.push(category) }
   }
 
-  used = grouping.combine(turnover)
+  var used = List.filled(grouping.categories.size, i128(0))
+  for envelope, category in grouping.category_of { used[category] += turnover[envelope] }
+
   least = try candidates.min_by(category => used[category])
   others = candidates.filter(category => category != least)
   (least, try others.min_by(category => used[category]))

@@ -230,3 +230,20 @@ test "an envelope that's filled by spills isn't taken for an unused one" {
 
   expect name_categories(fit(old_budget.from_file(file), 3)) == ["Food", "Roof", "Gifts + Books"]
 }
+
+test "the most money that a file may hold can spill back and forth for a century" {
+  envelopes = [
+    envelope("A", :everyday, 1_000_000_000_000_000),
+    envelope("B", :savings),
+    envelope("C", :savings),
+    envelope("D", :savings),
+  ]
+  allocations = [1926, 2026].map(year => old_file.Allocation {
+    month: time.YearMonth { year, month: 1 },
+    envelope: "A",
+    amount: 0,
+  })
+
+  file = OldFile { envelopes, spills: [spill("A", "B"), spill("B", "A")], allocations }
+  expect name_categories(fit(old_budget.from_file(file), 3)) == ["A", "B", "C + D"]
+}
