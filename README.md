@@ -22,6 +22,7 @@ options, and 3 if the new budget or the report couldn't be written.
 
 ## The old budget
 It's a JSON file like [examples/pension.json](examples/pension.json). Only `envelopes` is required.
+End it with a month that's over, since the spills run at the end of its last month too.
 
 | Field | What each entry has |
 |-|-|
@@ -34,9 +35,10 @@ It's a JSON file like [examples/pension.json](examples/pension.json). Only `enve
 
 ## Which envelopes are combined
 Only envelopes of one kind share a category, and no more are combined than the limit needs. Everyday
-envelopes go first, then savings, then yearly bills. Within a kind, those that spilled into each
-other go first, and then the two with the least money passing through. That's the opening balance
-and each month's allocation, spending and spills, all taken without their signs.
+envelopes go first, then savings, then yearly bills. Within a kind, two that one of the `spills`
+joins go first, even if it never moved any money, and then the two with the least money passing
+through. That's the opening balance and each month's allocation, spending and spills, all taken
+without their signs.
 
 To choose for yourself, give envelopes a `category`. Those with the same one are combined under that
 name, along with an envelope that has that name and no `category`. Nothing else is added to it, so
@@ -66,11 +68,13 @@ Proved, for every budget that the program converts:
 - The income and the purchases are the same, in the same order. Each purchase keeps its date, amount
   and payee, and is under the name of the category that lists its envelope.
 - Each envelope is listed by just one category, which is of its own kind, and no two categories have
-  the same name. So no category, and no name, stands for both a yearly bill and everyday money.
+  the same name. So no category, and no name, stands for both a yearly bill and everyday money. But
+  if the old app spilled a bill's money into another envelope, the new budget moves it too. The
+  notice that warns of this is only tested.
 - A category that you chose has that name, and just the envelopes that asked for it. There are no
   more categories than the limit.
-- Each new allocation is the old one plus its adjustments. If it changed, or its category combines
-  envelopes, it's saved with an explanation. What the sentences say is only tested.
+- An allocation that changed, or whose category combines envelopes, is saved with an explanation.
+  What the sentences say, and that their figures add up, is only tested.
 - The saved JSON reads back as that budget. It's the only write, and goes to `--out` after a check
   that this isn't the old budget. Another program could still swap the files after that check.
 
@@ -81,7 +85,7 @@ Only tested, mostly on generated budgets against separate models:
 - Parsing the old file, which budgets are refused, and that one which can fit does.
 - Which envelopes are combined to fit the limit, that no more are than it needs, and the names that
   are made up for them.
-- The words and figures in the explanations and the notices.
+- The words and figures in the explanations and the notices, and which categories a notice leads to.
 - The printed report, which is read back and compared with the saved budget, signs included.
 - The exit codes, and, in a simulation, that a crash leaves no half-written file.
 
