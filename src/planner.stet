@@ -66,6 +66,13 @@ fn joined_by_spill(grouping: Grouping, kind: Kind, spills: [Spill]) -> (Size, Si
   none
 }
 
+fn turnover_by_category(grouping: Grouping, turnover: [i128]) -> List<i128> {
+  var sums = List.filled(grouping.categories.size, i128(0))
+  for envelope, category in grouping.category_of { sums[category] += turnover[envelope] }
+
+  sums
+}
+
 // A tie goes to the category that's listed first.
 fn least_used(grouping: Grouping, kind: Kind, turnover: [i128]) -> (Size, Size)? {
   claim if result is some(pair) { is_pair_of(grouping, pair, kind) }
@@ -75,9 +82,7 @@ fn least_used(grouping: Grouping, kind: Kind, turnover: [i128]) -> (Size, Size)?
     if may_merge(grouping, category, kind) { candidates.push(category) }
   }
 
-  var used = List.filled(grouping.categories.size, i128(0))
-  for envelope, category in grouping.category_of { used[category] += turnover[envelope] }
-
+  used = turnover_by_category(grouping, turnover)
   least = try candidates.min_by(category => used[category])
   others = candidates.filter(category => category != least)
   (least, try others.min_by(category => used[category]))
