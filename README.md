@@ -22,7 +22,6 @@ options, and 3 if the new budget or the report couldn't be written.
 
 ## The old budget
 It's a JSON file like [examples/pension.json](examples/pension.json). Only `envelopes` is required.
-End it with a month that's over, since the spills run at the end of its last month too.
 
 | Field | What each entry has |
 |-|-|
@@ -32,6 +31,10 @@ End it with a month that's over, since the spills run at the end of its last mon
 | `allocations` | `month`, `envelope` and `amount`. Several in one month add up |
 | `purchases` | `date`, `envelope`, `amount` (negative for a refund), and optionally `payee` |
 | `opening_unassigned` | Just an amount: the money that was in no envelope at the start |
+| `current_month` | Just a month, such as `"2026-03"`: the first one that isn't over |
+
+If you move in the middle of a month, give it as `current_month`. No spill runs in that month or in
+any later one, so what's left for food stays there. Without it, every month is taken as over.
 
 ## Which envelopes are combined
 Only envelopes of one kind share a category, and no more are combined than the limit needs. Everyday
@@ -63,6 +66,8 @@ Proved, for every budget that the program converts:
   purchases change it. The months run from the first entry's to the last's.
 - Each saved category opens, and ends each month, with just what its envelopes held under the old
   app's rules, spills included. Unassigned money is the same, and so are the old allocations.
+- In `current_month` and every later month, a category's balance changes only by its old allocation
+  and its spending, so no spill moves its money.
 - Playing the saved income, allocations and purchases under the new app's rules gives the saved
   spending, balances and unassigned money.
 - The income and the purchases are the same, in the same order. Each purchase keeps its date, amount

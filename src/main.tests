@@ -46,6 +46,38 @@ test "a budget with no history has only its categories" with scenarios {
   })
 }
 
+// A household that moves in on 9 March, and has already allocated for April.
+const mid_month = `{"current_month": "2026-03", "envelopes": [`
+  + `{"name": "Food", "kind": "everyday"}, {"name": "Treats", "kind": "everyday"}, `
+  + `{"name": "Holiday", "kind": "savings"}], "spills": [`
+  + `{"from": "Food", "into": "Holiday", "what": "leftover"}, `
+  + `{"from": "Treats", "into": "Holiday", "what": "overspending"}], "income": [`
+  + `{"date": "2026-02-02", "amount": 450}, {"date": "2026-03-02", "amount": 900}], `
+  + `"allocations": [{"month": "2026-02", "envelope": "Food", "amount": 420}, `
+  + `{"month": "2026-02", "envelope": "Treats", "amount": 30}, `
+  + `{"month": "2026-03", "envelope": "Food", "amount": 420}, `
+  + `{"month": "2026-03", "envelope": "Treats", "amount": 30}, `
+  + `{"month": "2026-04", "envelope": "Food", "amount": 420}, `
+  + `{"month": "2026-04", "envelope": "Treats", "amount": 30}], `
+  + `"purchases": [{"date": "2026-02-10", "envelope": "Food", "amount": 400}, `
+  + `{"date": "2026-02-11", "envelope": "Treats", "amount": 30}, `
+  + `{"date": "2026-03-09", "envelope": "Food", "amount": 60}, `
+  + `{"date": "2026-03-09", "envelope": "Treats", "amount": 45}]}`
+
+test "from the current month on, nothing spills, but a shortfall is still reset" {
+  saved = convert(mid_month, 3)
+  expect saved.months.map(month => month.lines.map(line => line.allocation))
+    == [[400, 30, 20], [420, 30, 0], [420, 15, 0]]
+  expect saved.months.map(month => month.lines.map(line => line.balance))
+    == [[0, 0, 20], [360, -15, 20], [780, 15, 20]]
+  expect saved.months.map(month => month.unassigned) == [0, 450, 0]
+  expect saved.notices == [
+    "A leftover in Food will no longer spill into Holiday. From now on, move that money yourself.",
+    "Overspending in Treats will no longer spill into Holiday. From now on, move that money "
+      + "yourself.",
+  ]
+}
+
 test "a budget that can't fit is refused, and nothing is saved" with scenarios {
   with_tool(() => {
     expect run_command("old.json -n 2 -o new.json") == refusal(
@@ -73,6 +105,14 @@ test "a mistake in the file or the options is named" with scenarios {
     expect run_command("date.json -n 5") == refusal(
       2,
       `the old budget can't be read: "purchases[7].date": must be a date, such as 2026-01-02`,
+    )
+    write_file(
+      "day.json",
+      mid_month.replace(`: "2026-03", "envelopes"`, `: "2026-03-09", "envelopes"`),
+    )
+    expect run_command("day.json -n 5") == refusal(
+      2,
+      `the old budget can't be read: "current_month": must be a year and month, such as 2026-01`,
     )
     expect run_command("old.json").exit_code == 2
     expect run_command("old.json -n 0").exit_code == 2

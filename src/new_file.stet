@@ -120,6 +120,7 @@ pub fn convert(file: OldFile, max_categories: Int) -> NewFile {
   claim if succeeds { promises.means_the_same(file, result) }
   claim if succeeds { promises.plays_in_new_app(result) }
   claim if succeeds { promises.loses_no_money(file, result) }
+  claim if succeeds { promises.leaves_open_months_alone(file, result) }
   claim if succeeds { promises.explains_changes(result) }
 
   claim if succeeds {
@@ -149,6 +150,7 @@ pub fn convert(file: OldFile, max_categories: Int) -> NewFile {
   proof purchases_are_right(file, source, saved)
   proof months_are_right(file, source, saved)
   proof changes_are_explained(source, saved)
+  proof open_months_are_left_alone(file, source, saved)
   proof money_is_kept(file, source, saved)
   prove every at in 0..saved.months.size { promises.plays_month(saved, at) } by {
     month_plays(file, source, saved, at)

@@ -50,6 +50,8 @@ fn play_old_month(edit app: App, file: OldFile, month: time.YearMonth) -> List<T
     if entry.date.year_month() == month { app.add(entry.envelope, -entry.amount.units) }
   }
 
+  if file.current_month is some(current) and current.months_until(month) >= 0 { return [] }
+
   var transfers = List<Transfer>()
   for spill in file.spills {
     excess = app.balance(spill.from) - Money(spill.above else 0).units

@@ -14,10 +14,16 @@ pub data Period { month: YearMonth, activity: Activity }
 pub data OldBudget {
   envelopes: List<Envelope>,
   spills: List<Spill>,
+  current_month: YearMonth?,  // the first month that isn't over; without it, they all are
   opening: Balances,
   periods: List<Period>,  // every month from the first entry's to the last's, even an empty one
   income: List<Income>,
   purchases: List<Purchase>,
+}
+
+// Spills run at a month's end, so none has run yet in a month that isn't over.
+pub fn OldBudget.spills_in(self, month: YearMonth) -> [Spill] {
+  if @current_month is some(current) and month >= current { [] } else { @spills }
 }
 
 // Just one envelope has this name, and it's at this position.
@@ -70,6 +76,7 @@ pub spec fn is_read_from(file: OldFile, budget: OldBudget) -> Bool {
     and covers(file, budget.periods.map(period => period.month))
     and (every period in budget.periods { adds_up(file, period) })
     and same_spills(file.spills, budget.spills, file.envelopes)
+    and budget.current_month == file.current_month
     and budget.income == file.income
     and same_purchases(file.purchases, budget.purchases, file.envelopes)
 }
@@ -273,6 +280,7 @@ pub fn from_file(file: OldFile) -> OldBudget {
   OldBudget {
     envelopes: file.envelopes,
     spills,
+    current_month: file.current_month,
     opening: Balances { held, unassigned: file.opening_unassigned },
     periods: add_up_by_month(file, purchases, directory),
     income: file.income,

@@ -25,6 +25,13 @@ test "a budget with no entries has no months" {
   expect budget.periods == [] and budget.opening == Balances { held: [0, 0], unassigned: 12 }
 }
 
+test "the current month isn't an entry, so it adds no months" {
+  current = `"current_month": ` + each(`"0000-01"`, `"2026-02"`, `"9999-12"`)
+  expect budget_with(current).periods == []
+  expect budget_with(current + `, "income": [{"date": "2026-01-15", "amount": 50}]`).periods.size
+    == 1
+}
+
 test "a spill has to join two different envelopes" {
   expect budget_with(`"spills": [{"from": "Tax", "into": "Food", "what": "leftover"}]`).spills
     == [Spill { from: 1, into: 0, what: :leftover(0) }]

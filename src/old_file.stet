@@ -45,6 +45,7 @@ pub data Allocation { month: time.YearMonth, envelope: Name, amount: Money }
 pub data Purchase { date: time.Date, envelope: Name, amount: Money, payee: Text? }
 
 pub data OldFile {
+  current_month: time.YearMonth? = none,  // the first month that isn't over
   opening_unassigned: Money = 0,
   envelopes: List<Envelope>,
   spills: List<Spill> = [],
@@ -53,7 +54,7 @@ pub data OldFile {
   purchases: List<Purchase> = [],
 }
 
-pub OldFile is Json
+pub OldFile is Json { null_is_none = false }
 
 // An unknown field is refused, since skipping a misspelled one would lose money.
 pub fn parse(source: [u8]) -> OldFile { json.decode_strict<OldFile>(source) }

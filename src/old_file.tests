@@ -33,6 +33,19 @@ test "only a leftover has an amount to keep, which isn't negative" {
   expect with_spill(`"what": "overspending", "above": 5`) fails json.Error { .. }
 }
 
+test "the current month has to be a month" {
+  value = each(`"2026-03-09"`, `"2026-13"`, `"2026-3"`, `"March"`, `""`, "202603", "null")
+  expect parse(`{"envelopes": [], "current_month": ` + value + `}`) fails json.Error {
+    path: "current_month",
+    ..,
+  }
+}
+
+test "an entry's optional field may be null" {
+  expect with_envelope(`"name": "Tax", "kind": "savings", "category": null`) succeeds
+  expect with_spill(`"what": "leftover", "above": null`) succeeds
+}
+
 test "a misspelled or repeated field is refused" {
   expect parse(`{"envelopes": [], "purchaces": []}`) fails json.Error { .. }
   expect parse(`{"envelopes": [], "purchases": [], "purchases": []}`) fails json.Error { .. }

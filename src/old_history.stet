@@ -86,11 +86,20 @@ pub spec fn before_spills(file: OldFile, opening: [Money], month: YearMonth) -> 
   })
 }
 
+pub spec fn is_over(file: OldFile, month: YearMonth) -> Bool {
+  current = file.current_month else return true
+  month.months_until(current) > 0
+}
+
+pub spec fn after_month(file: OldFile, opening: [Money], month: YearMonth) -> [Money] {
+  held = before_spills(file, opening, month)
+  if is_over(file, month) { after_spills(file.envelopes, held, file.spills) } else { held }
+}
+
 // What each envelope holds in the old app at the end of these months.
 pub spec fn held_after(file: OldFile, months: [YearMonth]) -> [Money] {
   month = months.last() else return file.envelopes.map(envelope => envelope.opening)
-  opening = held_after(file, months[..months.size - 1])
-  after_spills(file.envelopes, before_spills(file, opening, month), file.spills)
+  after_month(file, held_after(file, months[..months.size - 1]), month)
 }
 
 pub spec fn allocated_in(file: OldFile, month: YearMonth) -> [Money] {

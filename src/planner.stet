@@ -27,7 +27,7 @@ fn turnovers(budget: OldBudget) -> List<i128> {
       cents += cents_in(period.activity.spent[envelope])
     }
 
-    month = old_rules.close_month(balances, period.activity, budget.spills)
+    month = old_rules.close_month(balances, period.activity, budget.spills_in(period.month))
     for move in month.moves {
       turnover[move.from] += cents_in(move.amount)
       turnover[move.into] += cents_in(move.amount)

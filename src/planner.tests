@@ -94,6 +94,7 @@ fn changes_in(file: OldFile) -> Map<Text, List<Int>> {
       changes.get_or_insert(name, []) += [allocated, -spent]
     }
 
+    if file.current_month is some(current) and current.months_until(month) >= 0 { continue }
     for rule in file.spills {
       excess = changes.get_or_insert(key(rule.from), []).sum() - Money(rule.above else 0).units
       if (rule.what is :leftover) != (excess > 0) { continue }
@@ -229,6 +230,11 @@ test "an envelope that's filled by spills isn't taken for an unused one" {
   }
 
   expect name_categories(fit(old_budget.from_file(file), 3)) == ["Food", "Roof", "Gifts + Books"]
+
+  // Until that month is over, nothing has passed through Roof.
+  mid_month = OldFile { ..file, current_month: file.allocations[0].month }
+  expect name_categories(fit(old_budget.from_file(mid_month), 3))
+    == ["Food", "Roof + Books", "Gifts"]
 }
 
 test "the most money that a file may hold can spill back and forth for a century" {

@@ -173,6 +173,27 @@ pub spec fn loses_no_money(file: OldFile, saved: NewFile) -> Bool {
   }
 }
 
+pub spec fn balance_before(saved: NewFile, month: Int, category: Int) -> Money? {
+  if saved.months.get(month - 1) is some(last) { return last.lines.get(category)?.balance }
+  saved.categories.get(category)?.opening
+}
+
+// In this month, each balance changes only by what the household allocated to it and spent from it.
+pub spec fn moves_nothing(saved: NewFile, at: Int) -> Bool {
+  month = saved.months.get(at) else return false
+  every category, line in month.lines {
+    balance_before(saved, at, category) is some(before)
+      and line.balance == before + line.old_allocation - line.spent
+  }
+}
+
+// The harm to rule out, whatever the spills are: no money is moved in a month that isn't over.
+pub spec fn leaves_open_months_alone(file: OldFile, saved: NewFile) -> Bool {
+  every at, month in saved.months {
+    if file.current_month is some(current) and month.month >= current { moves_nothing(saved, at) }
+  }
+}
+
 // A changed allocation comes with an explanation, and so does every figure that's combined.
 pub spec fn explains_changes(saved: NewFile) -> Bool {
   every at, category in saved.categories {

@@ -70,15 +70,11 @@ pub spec fn follows_from(
 // In both apps, each month starts where the one before it ended.
 pub spec fn is_replay(budget: OldBudget, new_opening: Balances, months: [Month]) -> Bool {
   every at, month in months {
+    spills = budget.spills_in(month.month)
     if at == 0 {
-      follows_from(budget.opening, new_opening, budget.spills, month)
+      follows_from(budget.opening, new_opening, spills, month)
     } else {
-      follows_from(
-        months[at - 1].old_month.closing,
-        months[at - 1].new_closing,
-        budget.spills,
-        month,
-      )
+      follows_from(months[at - 1].old_month.closing, months[at - 1].new_closing, spills, month)
     }
   }
 }
@@ -184,7 +180,7 @@ pub fn rewrite(budget: OldBudget, grouping: Grouping) -> History {
     invariant was == (months.last()?.old_month.closing else budget.opening)
     invariant now == (months.last()?.new_closing else new_opening)
 
-    month = rewrite_month(grouping, budget.spills, period, was, now)
+    month = rewrite_month(grouping, budget.spills_in(period.month), period, was, now)
     was = month.old_month.closing
     now = month.new_closing
     months.push(month)

@@ -12,7 +12,16 @@ fn rewritten(spills: [Spill], activities: [Activity]) -> List<Month> {
   })
 
   opening = Balances { held: [0, 0, 0], unassigned: 0 }
-  budget = OldBudget { envelopes, spills, opening, periods, income: [], purchases: [] }
+  budget = OldBudget {
+    envelopes,
+    spills,
+    current_month: none,
+    opening,
+    periods,
+    income: [],
+    purchases: [],
+  }
+
   rewrite(budget, Grouping.as_chosen(envelopes)).months
 }
 

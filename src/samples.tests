@@ -5,6 +5,7 @@ import ./old_file { Allocation, Envelope, Income, Kept, Kind, Name, OldFile, Pur
 
 pub type Slot = Int where 0 <= it < 5
 pub type MonthNumber = Int where 0 <= it < 4
+pub type CurrentMonth = Int where -1 <= it <= 4  // it may lie before or after all the entries
 pub type Cents = Int where -300 <= it <= 900
 pub type Limit = Int where 1 <= it <= 6
 
@@ -28,11 +29,12 @@ pub data Sample {
   choices: Choices,  // the envelopes that are given a `category`
   entries: List<Entry>,
   unassigned: Cents,
+  current_month: CurrentMonth?,
   is_huge: Bool,  // a huge budget can come close to the most money that a file may hold
 }
 
 // The months run over a new year.
-fn date_in(month: MonthNumber) -> time.Date {
+fn date_in(month: Int) -> time.Date {
   time.Date { year: 2025, month: 11, day: 30 }.plus_months(month) else panic("that's a date")
 }
 
@@ -51,6 +53,7 @@ fn Sample.spelling(self, slot: Slot, entry: Size) -> Name {
 
 pub fn Sample.file(self) -> OldFile {
   var file = OldFile { opening_unassigned: @money(@unassigned), envelopes: [] }
+  file.current_month = @current_month.map(month => date_in(month).year_month())
   for slot, setup in @setups {
     opening = @money(setup.opening)
     file.envelopes.push(Envelope { name: @name(slot), kind: setup.kind, opening, category: none })

@@ -26,13 +26,10 @@ proof fn month_agrees(
 ) {
   require old_budget.same_spills(file.spills, budget.spills, file.envelopes)
   require old_budget.adds_up(file, period)
-  require old_rules.closes(opening, period.activity, budget.spills, closing)
+  require budget.current_month == file.current_month
+  require old_rules.closes(opening, period.activity, budget.spills_in(period.month), closing)
   claim period.activity.allocated == old_history.allocated_in(file, period.month)
-  claim closing.held == old_history.after_spills(
-    file.envelopes,
-    old_history.before_spills(file, opening.held, period.month),
-    file.spills,
-  )
+  claim closing.held == old_history.after_month(file, opening.held, period.month)
 
   held = old_rules.before_spills(opening.held, period.activity)
   spills_agree(file.envelopes, held, file.spills, budget.spills)

@@ -2,6 +2,7 @@
 part of new_file
 
 import ../new_rules
+import ../old_rules
 
 // A saved category stands for the grouping's category at this position.
 spec fn describes(category: Category, moved: Migration, at: Int) -> Bool {
@@ -273,6 +274,37 @@ proof fn month_plays(file: OldFile, moved: Migration, saved: NewFile, at: Int) {
   prove new_rules.resets_shortfalls(opening, month.new_activity, month.new_closing)
   prove entry.lines.sum(line => line.allocation) == month.new_activity.allocated.sum()
   prove promises.follows_new_rules(saved, opening.held, opening.unassigned, entry)
+}
+
+proof fn nothing_spills(moved: Migration, saved: NewFile, at: Int) {
+  require describes_all(saved.categories, moved), shows_all(saved.months, moved)
+  require 0 <= at < saved.months.size, moved.budget.spills_in(saved.months[at].month).size == 0
+  claim promises.moves_nothing(saved, at)
+
+  months = moved.history.months
+  opening = if at == 0 { moved.budget.opening } else { months[at - 1].old_month.closing }
+  activity = months[at].old_activity
+  closing = months[at].old_month.closing
+  homes = moved.grouping.category_of
+  prove closing.held == old_rules.before_spills(opening.held, activity)
+  prove every category in 0..moved.names.size {
+    grouping.share(homes, closing.held, category)
+      == grouping.share(homes, opening.held, category)
+        + grouping.share(homes, activity.allocated, category)
+        - grouping.share(homes, activity.spent, category)
+  }
+}
+
+proof fn open_months_are_left_alone(file: OldFile, moved: Migration, saved: NewFile) {
+  require moved.budget.current_month == file.current_month
+  require describes_all(saved.categories, moved), shows_all(saved.months, moved)
+  claim promises.leaves_open_months_alone(file, saved)
+
+  prove every at, month in saved.months {
+    if moved.budget.spills_in(month.month).size == 0 { promises.moves_nothing(saved, at) }
+  } by {
+    if moved.budget.spills_in(month.month).size == 0 { nothing_spills(moved, saved, at) }
+  }
 }
 
 proof fn money_is_kept(file: OldFile, moved: Migration, saved: NewFile) {
