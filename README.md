@@ -34,7 +34,8 @@ It's a JSON file like [examples/pension.json](examples/pension.json). Only `enve
 | `current_month` | Just a month, such as `"2026-03"`: the first one that isn't over |
 
 If you move in the middle of a month, give it as `current_month`. No spill runs in that month or in
-any later one, so what's left for food stays there. Without it, every month is taken as over.
+any later one, so what's left for food stays there. Without it, every month is taken as over, and
+the final notice says so if a spill moved money between two categories in the last one.
 
 ## Which envelopes are combined
 Only envelopes of one kind share a category, and no more are combined than the limit needs. Everyday

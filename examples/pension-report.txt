@@ -66,3 +66,5 @@ Before you carry on
   unassigned money, so allocate that much less than usual to stay as you were.
 - Anything above 50.00 in Treats (now in the category Food + Treats) will no
   longer spill into Holiday. From now on, move that money yourself.
+- The history takes 2026-02 as over, and ran its spills. If it isn't over yet,
+  give it as current_month.

@@ -172,8 +172,19 @@ fn bill_notices(
   })
 }
 
-// After those about bills, there's a notice for each last shortfall and each spill that ends.
-fn check_notices(file: OldFile, saved: NewFile, about_bills: [Text], new_app: App) {
+fn are_together(saved: NewFile, first: Str, second: Str) -> Bool {
+  saved.categories.any(each => lists(each, first) and lists(each, second))
+}
+
+// After those about bills, there's a notice for each last shortfall, each spill that ends, and a
+// last month whose spills may have run too soon.
+fn check_notices(
+  file: OldFile,
+  saved: NewFile,
+  about_bills: [Text],
+  last_transfers: [Transfer],
+  new_app: App,
+) {
   var notices = copy about_bills
   for category in saved.categories {
     held = new_app.balance(category.name)
@@ -183,9 +194,7 @@ fn check_notices(file: OldFile, saved: NewFile, about_bills: [Text], new_app: Ap
   }
 
   for spill in file.spills {
-    if saved.categories.any(each => lists(each, spill.from) and lists(each, spill.into)) {
-      continue
-    }
+    if are_together(saved, spill.from, spill.into) { continue }
 
     kept = Money(spill.above else 0).units
     what: Text = match spill.what {
@@ -197,6 +206,11 @@ fn check_notices(file: OldFile, saved: NewFile, about_bills: [Text], new_app: Ap
     notices.push(
       "{what} in {located(saved, from)} will no longer spill into {located(saved, into)}."
     )
+  }
+
+  crossed = last_transfers.any(each => not are_together(saved, each.giver, each.receiver))
+  if file.current_month is none and crossed and saved.months.last() is some(last) {
+    notices.push("The history takes {last.month} as over, and ran its spills.")
   }
 
   expect saved.notices.size == notices.size
@@ -265,7 +279,7 @@ fn check_months(file: OldFile, saved: NewFile) {
     unassigned: saved.opening_unassigned.units,
   }
 
-  var about_bills = List<Text>()
+  var about_bills = List<Text>(), transfers = List<Transfer>()
   for month in saved.months {
     openings = saved.categories.map(category => new_app.balance(category.name))
     transfers = play_old_month(edit old_app, file, month.month)
@@ -299,7 +313,7 @@ fn check_months(file: OldFile, saved: NewFile) {
     }
   }
 
-  check_notices(file, saved, about_bills, new_app)
+  check_notices(file, saved, about_bills, transfers, new_app)
 
   // No month with an entry in it was left out.
   expect old_app.total()

@@ -63,6 +63,24 @@ fn ended_spills(migration: Migration) -> List<Text> {
   })
 }
 
+// A spill inside a category moves nothing in the new app, so it needs no warning.
+fn month_taken_as_over(migration: Migration) -> List<Text> {
+  if migration.budget.current_month is not none { return [] }
+  last = migration.history.months.last() else return []
+  category_of = migration.grouping.category_of
+  if last.old_month.moves.all(move => category_of[move.from] == category_of[move.into]) {
+    return []
+  }
+
+  [
+    "The history takes {last.month} as over, and ran its spills. If it isn't over yet, give it as "
+      + "current_month.",
+  ]
+}
+
 pub fn list(migration: Migration) -> List<Text> {
-  moves_out_of_bills(migration) + coming_resets(migration) + ended_spills(migration)
+  moves_out_of_bills(migration)
+    + coming_resets(migration)
+    + ended_spills(migration)
+    + month_taken_as_over(migration)
 }

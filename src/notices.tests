@@ -19,12 +19,17 @@ fn spill(from: old_file.Name, into: old_file.Name, what: Spilled) -> Spill {
   Spill { from, into, what, above: none }
 }
 
+const march_is_over =
+  "The history takes 2026-03 as over, and ran its spills. If it isn't over yet, "
+    + "give it as current_month."
+
 test "money that left a yearly bill is pointed out, whichever way it spilled" {
   expect notices_for(-30, [spill("Food", "Tax", :overspending)]) == [
     "In 2026-03 the old app moved 30.00 from the yearly bill Tax (now in the category Tax + "
       + "Insurance) to Food. The history keeps that move, so check that the bill is still covered.",
     "Overspending in Food will no longer spill into Tax (now in the category Tax + Insurance). "
       + "From now on, move that money yourself.",
+    march_is_over,
   ]
   expect notices_for(0, [spill("Tax", "Food", :leftover)])[0].starts_with(
     "In 2026-03 the old app moved 100.00 from the yearly bill Tax (now in the category Tax + "
@@ -36,6 +41,7 @@ test "money that went to a yearly bill is no cause for concern" {
   expect notices_for(30, [spill("Food", "Tax", :leftover)]) == [
     "A leftover in Food will no longer spill into Tax (now in the category Tax + Insurance). From "
       + "now on, move that money yourself.",
+    march_is_over,
   ]
   expect notices_for(30, [spill("Tax", "Insurance", :leftover)]) == []
 }
@@ -46,6 +52,33 @@ test "a shortfall in the last month comes with advice for the next" {
       + "allocate that much less than usual to stay as you were.",
   ]
   expect notices_for(0, []) == []
+}
+
+test "a last month that was taken as over is pointed out, if its spills moved anything" {
+  march = time.Date { year: 2026, month: 3, day: 9 }
+  file = OldFile {
+    envelopes: [
+      Envelope { name: "Food", kind: :everyday, category: none },
+      Envelope { name: "Holiday", kind: :savings, category: none },
+    ],
+    spills: [spill("Food", "Holiday", :leftover)],
+    allocations: [Allocation { month: march.year_month(), envelope: "Food", amount: 420 }],
+    purchases: [old_file.Purchase { date: march, envelope: "Food", amount: 60, payee: none }],
+  }
+
+  ended: Text =
+    "A leftover in Food will no longer spill into Holiday. From now on, move that money "
+      + "yourself."
+  expect list(migration.migrate(file, 2)) == [ended, march_is_over]
+
+  // The household has said which months are over.
+  current_month = YearMonth { year: 2026, month: each(2, 3, 4) }
+  expect list(migration.migrate(OldFile { ..file, current_month }, 2)) == [ended]
+
+  // Nothing is left to spill in April.
+  april = Allocation { month: YearMonth { year: 2026, month: 4 }, envelope: "Food", amount: 0 }
+  expect list(migration.migrate(OldFile { ..file, allocations: file.allocations + [april] }, 2))
+    == [ended]
 }
 
 test "a notice says where an envelope went, even if a yearly bill now has its name" {
@@ -78,6 +111,7 @@ test "each notice leads to the categories that hold its money" (sample: Sample, 
   // The tests of new_file check which budgets are refused.
   saved = new_file.convert(sample.file(), limit) catch _ { return }
   for notice in saved.notices {
+    if notice.starts_with("The history takes ") { continue }  // This one names only a month.
     places = places_in(notice)
     expect places.size == 2 or saved.categories.any(each => notice.starts_with("{each.name} ends "))
     for place in places {
