@@ -133,6 +133,24 @@ test "a flaw in the budget as a whole is named" with scenarios {
   })
 }
 
+test "a mistyped year is refused, with no report and nothing saved" with scenarios {
+  with_tool(() => {
+    write_file(
+      "year.json",
+      `{"envelopes": [{"name": "Food", "kind": "everyday"}], `
+        + `"income": [{"date": "2026-03-02", "amount": 420}], `
+        + `"allocations": [{"month": "2026-03", "envelope": "Food", "amount": 420}], `
+        + `"purchases": [{"date": "2062-03-09", "envelope": "Food", "amount": 60}]}`,
+    )
+    expect run_command("year.json -n 2 -o new.json") == refusal(
+      2,
+      "more than 24 months between 2026-03 and 2062-03 have no income, allocation or purchase, so "
+        + "check the dates. If the gap is real, bridge it with entries of 0.00",
+    )
+    expect read_file("new.json") is none
+  })
+}
+
 test "an earlier new budget is replaced by a run that succeeds, and by no other" with scenarios {
   with_tool(() => {
     write_file("new.json", "earlier")
