@@ -118,6 +118,7 @@ pub fn convert(file: OldFile, max_categories: Int) -> NewFile {
   }
 
   claim if succeeds { promises.means_the_same(file, result) }
+  claim if succeeds { promises.has_no_long_gap(file, promises.months_of(result)) }
   claim if succeeds { promises.plays_in_new_app(result) }
   claim if succeeds { promises.loses_no_money(file, result) }
   claim if succeeds { promises.leaves_open_months_alone(file, result) }

@@ -1,3 +1,6 @@
+import random
+import ./samples
+
 // Reads a budget that has the envelopes Food and Tax, and these other fields.
 fn budget_with(fields: Str) -> OldBudget {
   envelopes = `[{"name": "Food", "kind": "everyday"}, {"name": "Tax", "kind": "yearly_bill"}]`
@@ -74,4 +77,42 @@ test "every sort of entry counts toward that limit" {
   )
   expect budget_with(entry + `, "opening_unassigned": 999999999999999.99`) succeeds
   expect budget_with(entry + `, "opening_unassigned": 1000000000000000`) fails :too_much_money
+}
+
+// Each entry comes this many months after the one before it.
+type Step = Int where 0 <= it <= 27
+type Sort = income | allocation | purchase
+type Timeline = List<(Step, Sort, samples.Cents)> where it.size <= 8
+
+test "a budget is refused for its earliest gap of over 24 months, and only for one" (
+  timeline: Timeline,
+  seed: u8,
+) {
+  var file = OldFile { envelopes: [Envelope { name: "Food", kind: :everyday, category: none }] }
+  var date = time.Date { year: 2023, month: 11, day: 28 }, gaps = List<(YearMonth, YearMonth)>()
+  for at, (step, sort, cents) in timeline {
+    before = date.year_month()
+    date = date.plus_months(step) else panic("that's a date")
+    (month, amount) = (date.year_month(), Money.units(cents))
+    if at > 0 and step > 25 { gaps.push((before, month)) }
+    match sort {
+      :income => file.income.push(Income { date, amount, source: none })
+      :allocation => file.allocations.push(old_file.Allocation { month, envelope: "Food", amount })
+      :purchase =>
+        file.purchases.push(old_file.Purchase { date, envelope: "Food", amount, payee: none })
+    }
+  }
+
+  var order = random.new(seed)
+  order.shuffle(edit file.income)
+  order.shuffle(edit file.allocations)
+  order.shuffle(edit file.purchases)
+
+  budget = from_file(file) catch flaw {
+    (before, after) = gaps.first() else fail flaw
+    expect flaw.message().contains("between {before} and {after} ")
+    return
+  }
+
+  expect gaps == [] and budget.periods.is_empty() == timeline.is_empty()
 }

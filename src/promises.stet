@@ -113,6 +113,13 @@ pub spec fn means_the_same(file: OldFile, saved: NewFile) -> Bool {
   }
 }
 
+// The harm to rule out: a stray date pads the history with years in which nothing happened.
+pub spec fn has_no_long_gap(file: OldFile, months: [YearMonth]) -> Bool {
+  every start in 0..months.size - 24 {
+    any at in start..start + 25 { old_history.has_entry_in(file, months[at]) }
+  }
+}
+
 pub spec fn spent_in(purchases: [Purchase], category: Text, month: YearMonth) -> Money {
   purchases.sum(entry => {
     if old_history.is_in(entry.date, month) and entry.category == category {
