@@ -20,6 +20,9 @@ None.
 ## Other rules
 - The history covers every month from the earliest entry's to the latest's, including empty ones.
   Entries may come in any order.
+- A budget is refused if, between two entries, more than 24 months in a row have no income,
+  allocation or purchase. An entry of 0.00 counts, and `current_month` doesn't. The message gives
+  the months of the entries on both sides of the earliest such gap.
 - Spills run at a month's end, once each, in the order listed. None runs in `current_month` or in
   any later month, but the new app's resets do. `current_month` adds no months to the history.
 - Without `current_month`, every month is over. If a spill then moved money between two categories

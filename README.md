@@ -37,6 +37,10 @@ If you move in the middle of a month, give it as `current_month`. No spill runs 
 any later one, so what's left for food stays there. Without it, every month is taken as over, and
 the final notice says so if a spill moved money between two categories in the last one.
 
+To catch a mistyped year, a budget is refused if, between two entries, more than 24 months in a row
+have no income, allocation or purchase. An entry of 0.00 counts, so it can bridge a real gap. A
+smaller slip, such as 2027 for 2026, isn't caught.
+
 ## Which envelopes are combined
 Only envelopes of one kind share a category, and no more are combined than the limit needs. Everyday
 envelopes go first, then savings, then yearly bills. Within a kind, two that one of the `spills`
@@ -64,7 +68,8 @@ to the one save. [src/promises.stet](src/promises.stet) has the rules about the 
 
 Proved, for every budget that the program converts:
 - Each saved month has the same total in both apps, to the cent, and only that month's income and
-  purchases change it. The months run from the first entry's to the last's.
+  purchases change it. The months run from the first entry's to the last's, and no more than 24 in a
+  row have no entry.
 - Each saved category opens, and ends each month, with just what its envelopes held under the old
   app's rules, spills included. Unassigned money is the same, and so are the old allocations.
 - In `current_month` and every later month, a category's balance changes only by its old allocation

@@ -32,6 +32,7 @@ pub spec fn replays_month(file: OldFile, moved: Migration, at: Int) -> Bool {
 
 pub fn migrate(file: OldFile, max_categories: Int) -> Migration {
   claim if succeeds { old_budget.is_read_from(file, result.budget) }
+  claim if succeeds { old_budget.has_short_gaps(file) }
   claim if succeeds { result.grouping.categories.size <= max_categories }
   claim if succeeds {
     every at in 0..result.history.months.size { replays_month(file, result, at) }

@@ -150,6 +150,7 @@ pub fn convert(file: OldFile, max_categories: Int) -> NewFile {
   proof choices_are_kept(file, source, saved)
   proof purchases_are_right(file, source, saved)
   proof months_are_right(file, source, saved)
+  proof gaps_are_short(file, promises.months_of(saved))
   proof changes_are_explained(source, saved)
   proof open_months_are_left_alone(file, source, saved)
   proof money_is_kept(file, source, saved)

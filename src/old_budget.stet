@@ -86,6 +86,7 @@ pub type Flaw =
   | unknown_envelope(name: Text, entry: Text)
   | spills_into_itself(name: Text)
   | too_much_money
+  | long_gap(before: YearMonth, after: YearMonth)
 
 pub fn Flaw.message(self) -> Text {
   match self {
@@ -93,6 +94,9 @@ pub fn Flaw.message(self) -> Text {
     :unknown_envelope(name, entry) => "{entry} names \"{name}\", which isn't one of the envelopes"
     :spills_into_itself(name) => "\"{name}\" can't spill into itself"
     :too_much_money => "the amounts add up to more than {max_turnover.text().with_commas()}"
+    :long_gap(before, after) => "more than {max_gap} months between {before} and {after} have no "
+      + "income, allocation or purchase, so check the dates. If the gap is real, bridge it with "
+      + "entries of 0.00"
   }
 }
 
@@ -174,19 +178,63 @@ fn resolve_purchases(file: OldFile, directory: Directory) -> List<Purchase> {
   purchases
 }
 
-fn months_covered(file: OldFile) -> List<YearMonth> {
-  claim covers(file, result)
+fn entry_months(file: OldFile) -> List<YearMonth> {
+  claim every month in result { has_entry_in(file, month) }
+  claim every month: YearMonth {
+    if has_entry_in(file, month) { result.has(month) }
+  }
 
-  months = file.income.map(payment => payment.date.year_month())
+  file.income.map(payment => payment.date.year_month())
     + file.allocations.map(allocation => allocation.month)
     + file.purchases.map(purchase => purchase.date.year_month())
-  first = months.min() else return []
-  last = months.max() else panic("a list with a least item has a greatest")
-  prove every month in months { has_entry_in(file, month) }
+}
+
+// More months in a row than this with no entry are taken for a mistyped year.
+const max_gap = 24
+
+// Unless an entry is in the last month, another follows it soon enough.
+pub spec fn has_short_gaps(file: OldFile) -> Bool {
+  every early: YearMonth {
+    every late: YearMonth {
+      if has_entry_in(file, early) and has_entry_in(file, late) and early < late {
+        any next: YearMonth {
+          has_entry_in(file, next) and 0 < early.months_until(next) <= max_gap + 1
+        }
+      }
+    }
+  }
+}
+
+fn check_gaps(file: OldFile) {
+  claim if succeeds { has_short_gaps(file) }
+
+  months = entry_months(file).sorted()
+  for at in 1..months.size {
+    invariant every early in months.first_items(at) {
+      if early < months[at - 1] {
+        any next in months { 0 < early.months_until(next) <= max_gap + 1 }
+      }
+    }
+
+    (before, after) = (months[at - 1], months[at])
+    if before.months_until(after) - 1 > max_gap { fail Flaw.long_gap(before, after) }
+  }
+
+  prove every month in months {
+    has_entry_in(file, month) and month <= months[months.size - 1]
+  }
+
   prove every month: YearMonth {
     if has_entry_in(file, month) { months.has(month) }
   }
+}
 
+fn months_covered(file: OldFile) -> List<YearMonth> {
+  claim covers(file, result)
+
+  months = entry_months(file)
+  first = months.min() else return []
+  last = months.max() else panic("a list with a least item has a greatest")
   prove every month in months {
     first.months_until(month) >= 0 and month.months_until(last) >= 0
   }
@@ -265,6 +313,7 @@ fn add_up_by_month(file: OldFile, purchases: [Purchase], directory: Directory) -
 
 pub fn from_file(file: OldFile) -> OldBudget {
   claim if succeeds { is_read_from(file, result) }
+  claim if succeeds { has_short_gaps(file) }
 
   check_turnover(file)
   directory = Directory(file.envelopes)
@@ -276,6 +325,7 @@ pub fn from_file(file: OldFile) -> OldBudget {
   }
 
   purchases = resolve_purchases(file, directory)
+  check_gaps(file)
   held = file.envelopes.map(envelope => envelope.opening)
   OldBudget {
     envelopes: file.envelopes,

@@ -79,6 +79,18 @@ test "every sort of entry counts toward that limit" {
   expect budget_with(entry + `, "opening_unassigned": 1000000000000000`) fails :too_much_money
 }
 
+test "24 months in a row may be empty, but not 25, and an entry of 0.00 bridges them" {
+  income = `"income": [{"date": "2024-01-02", "amount": 10}], `
+  purchase = `"purchases": [{"date": "2026-03-01", "envelope": "Food", "amount": 5}]`
+  bridge = `"allocations": [{"month": "2026-02", "envelope": "Food", "amount": 0}]`
+  expect budget_with(income + purchase) fails :long_gap(
+    YearMonth { year: 2024, month: 1 },
+    YearMonth { year: 2026, month: 3 },
+  )
+  expect budget_with(income + bridge).periods.size == 26
+  expect budget_with(income + purchase + ", " + bridge).periods.size == 27
+}
+
 // Each entry comes this many months after the one before it.
 type Step = Int where 0 <= it <= 27
 type Sort = income | allocation | purchase

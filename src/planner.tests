@@ -244,8 +244,8 @@ test "the most money that a file may hold can spill back and forth for a century
     envelope("C", :savings),
     envelope("D", :savings),
   ]
-  allocations = [1926, 2026].map(year => old_file.Allocation {
-    month: time.YearMonth { year, month: 1 },
+  allocations = List.filled_by(101, at => old_file.Allocation {
+    month: time.YearMonth { year: 1926 + at, month: 1 },
     envelope: "A",
     amount: 0,
   })

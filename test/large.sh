@@ -37,11 +37,15 @@ expect_months 600
 [ "$(grep -c '"old_envelopes":' new.json)" = 40 ]
 
 # The longest history that dates allow, with the most money that a file may hold.
-cat > old.json <<'END'
-{"envelopes": [{"name": "Food", "kind": "everyday"}],
- "purchases": [{"date": "0000-01-01", "envelope": "Food", "amount": 999999999999999.99},
-               {"date": "9999-12-31", "envelope": "Food", "amount": 0.01}]}
-END
+# An allocation of nothing each year keeps it from being refused for a gap.
+awk 'BEGIN {
+  printf "{\"envelopes\": [{\"name\": \"Food\", \"kind\": \"everyday\"}], \"allocations\": ["
+  for (year = 0; year < 10000; year++)
+    printf "%s{\"month\": \"%04d-06\", \"envelope\": \"Food\", \"amount\": 0}", year ? "," : "", year
+  print "], \"purchases\": ["
+  print "{\"date\": \"0000-01-01\", \"envelope\": \"Food\", \"amount\": 999999999999999.99},"
+  print "{\"date\": \"9999-12-31\", \"envelope\": \"Food\", \"amount\": 0.01}]}"
+}' > old.json
 "$PROGRAM" old.json --max-categories 1 > report.txt
 expect_months 120000
 grep -qF 'Food ends 1,000,000,000,000,000.00 overspent' report.txt

@@ -141,6 +141,29 @@ proof fn months_are_right(file: OldFile, moved: Migration, saved: NewFile) {
   }
 }
 
+proof fn entry_comes_soon(file: OldFile, months: [time.YearMonth], start: Int) {
+  require old_budget.has_short_gaps(file), old_history.covers(file, months)
+  require 0 <= start < months.size - 24
+  claim any at in start..start + 25 { old_history.has_entry_in(file, months[at]) }
+  decreases start
+
+  if start > 0 {
+    entry_comes_soon(file, months, start - 1)
+    prove months[start - 1] < months[months.size - 1]
+  }
+}
+
+proof fn gaps_are_short(file: OldFile, months: [time.YearMonth]) {
+  require old_budget.has_short_gaps(file), old_history.covers(file, months)
+  claim promises.has_no_long_gap(file, months)
+
+  prove every start in 0..months.size - 24 {
+    any at in start..start + 25 { old_history.has_entry_in(file, months[at]) }
+  } by {
+    entry_comes_soon(file, months, start)
+  }
+}
+
 // Adding up the marked envelopes' spending is the same as adding up their purchases.
 proof fn spending_adds_up(
   envelopes: [old_file.Envelope],
