@@ -46,6 +46,32 @@ test "money that went to a yearly bill is no cause for concern" {
   expect notices_for(30, [spill("Tax", "Insurance", :leftover)]) == []
 }
 
+test "an ended spill that would drain a yearly bill comes with a caution, even if it never ran" {
+  envelopes = [
+    Envelope { name: "Treats", kind: :everyday, category: none },
+    Envelope { name: "Holiday", kind: :savings, category: none },
+    Envelope { name: "Tax", kind: :yearly_bill, opening: 900, category: none },
+    Envelope { name: "Car", kind: :yearly_bill, opening: 300, category: none },
+  ]
+  spills = [
+    spill("Treats", "Tax", :overspending),
+    Spill { from: "Car", into: "Holiday", what: :leftover, above: 600 },
+    spill("Treats", "Tax", :leftover),
+    spill("Car", "Treats", :overspending),
+    Spill { from: "Car", into: "Tax", what: :leftover, above: 700 },
+  ]
+  expect list(migration.migrate(OldFile { envelopes, spills }, 4)) == [
+    "Overspending in Treats will no longer spill into Tax. That money is for a yearly bill, so "
+      + "move only what the bill won't need.",
+    "Anything above 600.00 in Car will no longer spill into Holiday. That money is for a yearly "
+      + "bill, so move only what the bill won't need.",
+    "A leftover in Treats will no longer spill into Tax. From now on, move that money yourself.",
+    "Overspending in Car will no longer spill into Treats. From now on, move that money yourself.",
+    "Anything above 700.00 in Car will no longer spill into Tax. From now on, move that money "
+      + "yourself.",
+  ]
+}
+
 test "a shortfall in the last month comes with advice for the next" {
   expect notices_for(-0.01, []) == [
     "Food ends 0.01 overspent. Next month the new app will take that from unassigned money, so "
