@@ -151,3 +151,29 @@ test "each notice leads to the categories that hold its money" (sample: Sample, 
     }
   }
 }
+
+// The kind of the category in which the household would look for a place that a notice names.
+fn kind_at(saved: new_file.NewFile, place: Str) -> old_file.Kind {
+  name = place.cut_text(" (now in the category ").1?.strip_suffix(")") else place
+  saved.categories.first_where(each => each.name == name)?.kind else panic("that's a category")
+}
+
+// This goes by what a notice would have the household do, and not by the spill that it's about.
+test "no notice simply says to move a bill's money to another kind" (sample: Sample, limit: Limit) {
+  // The tests of new_file check which budgets are refused.
+  saved = new_file.convert(sample.file(), limit) catch _ { return }
+  for notice in saved.notices {
+    if not notice.contains(" move ") { continue }
+    var places = places_in(notice)
+    expect places.size == 2
+
+    // To pass on overspending, they'd take money from the second place.
+    if notice.starts_with("Overspending in ") { places.reverse() }
+    drains_bill =
+      kind_at(saved, places[0]) == :yearly_bill and kind_at(saved, places[1]) != :yearly_bill
+    expect drains_bill == notice.ends_with(
+      ". That money is for a yearly bill, so move only what the bill won't need."
+    )
+    expect drains_bill != notice.ends_with(". From now on, move that money yourself.")
+  }
+}
