@@ -15,7 +15,8 @@ None.
 6. Every figure that changed is explained, and the explanation adds up.
 7. Our old budget's file is never changed, and we never get half of a new one.
 8. No spill moves money in a month that isn't over.
-9. A bill that ends up using another bill's money is always pointed out.
+9. We're never told simply to move a yearly bill's money into another kind of envelope.
+10. A bill that ends up using another bill's money is always pointed out.
 
 ## Other rules
 - The history covers every month from the earliest entry's to the latest's, including empty ones.
@@ -29,6 +30,9 @@ None.
   in the last month, the final notice says so.
 - A spill out of a yearly bill is replayed, and isn't a merge. A notice points out each time that
   such money went to an envelope of another kind.
+- The notice for an ended spill says to move that money by hand. But for a leftover spill from a
+  yearly bill into another kind, or an overspending spill from another kind into a bill, it says to
+  move only what the bill won't need, whether or not the spill ever moved money.
 - Two yearly bills may share a category. A notice points out each one that ends the history below
   zero while another in its category ends above zero. With no months, the opening balances count.
 - The notices come in this order: money that left a bill, overspent categories, bills that use

@@ -97,6 +97,7 @@ Only tested, mostly on generated budgets against separate models:
 - Which envelopes are combined to fit the limit, that no more are than it needs, and the names that
   are made up for them.
 - The words and figures in the explanations and the notices, and which categories a notice leads to.
+- That no notice simply says to move a yearly bill's money into another kind of envelope.
 - The printed report, which is read back and compared with the saved budget, signs included.
 - The exit codes, and, in a simulation, that a crash leaves no half-written file.
 

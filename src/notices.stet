@@ -12,13 +12,15 @@ fn place(migration: Migration, envelope: Size) -> Text {
   "{name} (now in the category {migration.names[home]})"
 }
 
-// Describes a move if it took money out of a yearly bill, for an envelope of another kind.
+// True if this would take money out of a yearly bill, for an envelope of another kind.
+fn drains_bill(migration: Migration, giver: Size, receiver: Size) -> Bool {
+  envelopes = migration.budget.envelopes
+  envelopes[giver].kind == :yearly_bill and envelopes[receiver].kind != :yearly_bill
+}
+
 fn move_out_of_bill(migration: Migration, move: Move) -> Text? {
   (giver, receiver) = if move.amount > 0 { (move.from, move.into) } else { (move.into, move.from) }
-  envelopes = migration.budget.envelopes
-  if envelopes[giver].kind != :yearly_bill or envelopes[receiver].kind == :yearly_bill {
-    return none
-  }
+  if not drains_bill(migration, giver, receiver) { return none }
 
   "the old app moved {amount(move.amount.abs())} from the yearly bill {place(migration, giver)} "
     + "to {place(migration, receiver)}. The history keeps that move, so check that the bill is "
@@ -48,6 +50,19 @@ fn coming_resets(migration: Migration) -> List<Text> {
   notices
 }
 
+fn advice_for(migration: Migration, spill: old_rules.Spill) -> Text {
+  (giver, receiver) = match spill.what {
+    :leftover(_) => (spill.from, spill.into)
+    :overspending => (spill.into, spill.from)
+  }
+
+  if drains_bill(migration, giver, receiver) {
+    "That money is for a yearly bill, so move only what the bill won't need."
+  } else {
+    "From now on, move that money yourself."
+  }
+}
+
 fn ended_spills(migration: Migration) -> List<Text> {
   category_of = migration.grouping.category_of
   migration.budget.spills.filter_map(spill => {
@@ -59,7 +74,7 @@ fn ended_spills(migration: Migration) -> List<Text> {
     }
 
     "{what} in {place(migration, spill.from)} will no longer spill into "
-      + "{place(migration, spill.into)}. From now on, move that money yourself."
+      + "{place(migration, spill.into)}. {advice_for(migration, spill)}"
   })
 }
 

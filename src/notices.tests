@@ -28,7 +28,7 @@ test "money that left a yearly bill is pointed out, whichever way it spilled" {
     "In 2026-03 the old app moved 30.00 from the yearly bill Tax (now in the category Tax + "
       + "Insurance) to Food. The history keeps that move, so check that the bill is still covered.",
     "Overspending in Food will no longer spill into Tax (now in the category Tax + Insurance). "
-      + "From now on, move that money yourself.",
+      + "That money is for a yearly bill, so move only what the bill won't need.",
     march_is_over,
   ]
   expect notices_for(0, [spill("Tax", "Food", :leftover)])[0].starts_with(
