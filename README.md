@@ -48,6 +48,9 @@ joins go first, even if it never moved any money, and then the two with the leas
 through. That's the opening balance and each month's allocation, spending and spills, all taken
 without their signs.
 
+When yearly bills share a category, its balance can hide that one of them is short. So a notice
+points out each bill that ends below zero while another in its category ends above zero.
+
 To choose for yourself, give envelopes a `category`. Those with the same one are combined under that
 name, along with an envelope that has that name and no `category`. Nothing else is added to it, so
 to keep an envelope by itself, give it its own name as its `category`.

@@ -176,13 +176,14 @@ fn are_together(saved: NewFile, first: Str, second: Str) -> Bool {
   saved.categories.any(each => lists(each, first) and lists(each, second))
 }
 
-// After those about bills, there's a notice for each last shortfall, each spill that ends, and a
-// last month whose spills may have run too soon.
+// After those about bills, there's a notice for each last shortfall, each bill that uses another's
+// money, each spill that ends, and a last month whose spills may have run too soon.
 fn check_notices(
   file: OldFile,
   saved: NewFile,
   about_bills: [Text],
   last_transfers: [Transfer],
+  old_app: App,
   new_app: App,
 ) {
   var notices = copy about_bills
@@ -190,6 +191,15 @@ fn check_notices(
     held = new_app.balance(category.name)
     if held < 0 {
       notices.push("{category.name} ends {written(-held)} overspent.")
+    }
+  }
+
+  bills = file.envelopes.filter(each => each.kind == :yearly_bill).map(each => Text(each.name))
+  for bill in bills {
+    held = old_app.balance(bill)
+    if held < 0
+        and bills.any(other => are_together(saved, bill, other) and old_app.balance(other) > 0) {
+      notices.push("{located(saved, bill)} ends {written(-held)} overspent, and is using money")
     }
   }
 
@@ -313,7 +323,7 @@ fn check_months(file: OldFile, saved: NewFile) {
     }
   }
 
-  check_notices(file, saved, about_bills, transfers, new_app)
+  check_notices(file, saved, about_bills, transfers, old_app, new_app)
 
   // No month with an entry in it was left out.
   expect old_app.total()
@@ -351,6 +361,14 @@ test "the saved budget, played in a model of the new app, matches a model of the
   limit: Limit,
 ) {
   check_conversion(sample.file(), limit)
+}
+
+// Generated budgets seldom have two bills in one category.
+test "a budget that's mostly yearly bills matches the models too" (sample: Sample, limit: Limit) {
+  var file = sample.file()
+  for edit envelope in file.envelopes[1..] { envelope.kind = :yearly_bill }
+
+  check_conversion(file, limit)
 }
 
 // Generated budgets seldom make two names clash, so this tries every way that a few names can.

@@ -50,6 +50,23 @@ fn coming_resets(migration: Migration) -> List<Text> {
   notices
 }
 
+// A category's balance doesn't show that one of its bills is living off another's money.
+fn hidden_shortfalls(migration: Migration) -> List<Text> {
+  closing = migration.history.months.last()?.old_month.closing else migration.budget.opening
+  var notices = List<Text>()
+  for bill, envelope in migration.budget.envelopes {
+    if envelope.kind != :yearly_bill or closing.held[bill] >= 0 { continue }
+    sharers = migration.grouping.members(migration.grouping.category_of[bill])
+    if not sharers.any(other => closing.held[other] > 0) { continue }
+    notices.push(
+      "{place(migration, bill)} ends {amount(-closing.held[bill])} overspent, and is using money "
+        + "that was set aside for another bill."
+    )
+  }
+
+  notices
+}
+
 fn advice_for(migration: Migration, spill: old_rules.Spill) -> Text {
   (giver, receiver) = match spill.what {
     :leftover(_) => (spill.from, spill.into)
@@ -96,6 +113,7 @@ fn month_taken_as_over(migration: Migration) -> List<Text> {
 pub fn list(migration: Migration) -> List<Text> {
   moves_out_of_bills(migration)
     + coming_resets(migration)
+    + hidden_shortfalls(migration)
     + ended_spills(migration)
     + month_taken_as_over(migration)
 }

@@ -80,6 +80,57 @@ test "a shortfall in the last month comes with advice for the next" {
   expect notices_for(0, []) == []
 }
 
+test "a bill that uses another's money is pointed out, between the shortfalls and the spills" {
+  file = OldFile {
+    envelopes: [
+      Envelope { name: "Treats", kind: :everyday, opening: -5, category: none },
+      Envelope { name: "Tax", kind: :yearly_bill, opening: 900, category: none },
+      Envelope { name: "Car", kind: :yearly_bill, opening: 300, category: none },
+      Envelope { name: "TV", kind: :yearly_bill, opening: -10, category: "Small" },
+      Envelope { name: "Boiler", kind: :yearly_bill, category: "Small" },
+    ],
+    spills: [spill("Treats", "Car", :leftover)],
+    purchases: [
+      old_file.Purchase {
+        date: time.Date { year: 2026, month: 3, day: 9 },
+        envelope: "Car",
+        amount: 500,
+        payee: none,
+      },
+    ],
+  }
+
+  reset = "Next month the new app will take that from unassigned money, so allocate that much less "
+    + "than usual to stay as you were."
+  expect list(migration.migrate(file, 3)) == [
+    "Treats ends 5.00 overspent. {reset}",
+    "Small ends 10.00 overspent. {reset}",
+    "Car (now in the category Tax + Car) ends 200.00 overspent, and is using money that was set "
+      + "aside for another bill.",
+    "A leftover in Treats will no longer spill into Car (now in the category Tax + Car). From now "
+      + "on, move that money yourself.",
+  ]
+}
+
+test "with no months, the bills' opening balances count, in the envelopes' order" {
+  envelopes = [
+    Envelope { name: "Tax", kind: :yearly_bill, opening: 0.01, category: "House" },
+    Envelope { name: "Car", kind: :yearly_bill, opening: -1, category: none },
+    Envelope { name: "Boiler", kind: :yearly_bill, opening: -1200, category: "House" },
+    Envelope { name: "Licence", kind: :yearly_bill, opening: 1, category: "Car" },
+    Envelope { name: "Food", kind: :everyday, opening: -1, category: none },
+    Envelope { name: "Treats", kind: :everyday, opening: 2, category: "Food" },
+  ]
+  notices = list(migration.migrate(OldFile { envelopes }, 3))
+  expect notices[0].starts_with("House ends 1,199.99 overspent. ")
+  expect notices[1..] == [
+    "Car (now in the category Car) ends 1.00 overspent, and is using money that was set aside for "
+      + "another bill.",
+    "Boiler (now in the category House) ends 1,200.00 overspent, and is using money that was set "
+      + "aside for another bill.",
+  ]
+}
+
 test "a last month that was taken as over is pointed out, if its spills moved anything" {
   march = time.Date { year: 2026, month: 3, day: 9 }
   file = OldFile {
@@ -120,8 +171,10 @@ test "a notice says where an envelope went, even if a yearly bill now has its na
   ]
 }
 
-// The two places that a notice about a spill names. The other notices name just a category.
+// A notice about a spill names two places, and one about a bill's shortfall names one. The other
+// notices name just a category.
 fn places_in(notice: Str) -> List<Text> {
+  if notice.ends_with(" for another bill.") { return [notice.cut_text(" ends ").0] }
   if notice.cut_text(" will no longer spill into ") is (start, some(rest)) {
     from = start.cut_text(" in ").1 else panic("it says where the money was")
     return [from, rest.cut_text(". ").0]
@@ -139,7 +192,7 @@ test "each notice leads to the categories that hold its money" (sample: Sample, 
   for notice in saved.notices {
     if notice.starts_with("The history takes ") { continue }  // This one names only a month.
     places = places_in(notice)
-    expect places.size == 2 or saved.categories.any(each => notice.starts_with("{each.name} ends "))
+    expect places.size > 0 or saved.categories.any(each => notice.starts_with("{each.name} ends "))
     for place in places {
       (envelope, aside) = place.cut_text(" (now in the category ")
       looked_up = aside?.strip_suffix(")") else envelope
