@@ -89,6 +89,9 @@ Proved, for every budget that the program converts:
   more categories than the limit.
 - An allocation that changed, or whose category combines envelopes, is saved with an explanation.
   What the sentences say, and that their figures add up, is only tested.
+- A yearly bill that ends below zero, while another in its category ends above zero, is named in a
+  saved notice which says that it's using another bill's money. The amount and the category in that
+  notice, and that no other envelope gets one, are only tested.
 - The saved JSON reads back as that budget. It's the only write, and goes to `--out` after a check
   that this isn't the old budget. Another program could still swap the files after that check.
 

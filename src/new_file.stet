@@ -122,6 +122,7 @@ pub fn convert(file: OldFile, max_categories: Int) -> NewFile {
   claim if succeeds { promises.plays_in_new_app(result) }
   claim if succeeds { promises.loses_no_money(file, result) }
   claim if succeeds { promises.leaves_open_months_alone(file, result) }
+  claim if succeeds { promises.points_out_short_bills(file, result) }
   claim if succeeds { promises.explains_changes(result) }
 
   claim if succeeds {
@@ -153,6 +154,7 @@ pub fn convert(file: OldFile, max_categories: Int) -> NewFile {
   proof gaps_are_short(file, promises.months_of(saved))
   proof changes_are_explained(source, saved)
   proof open_months_are_left_alone(file, source, saved)
+  proof short_bills_are_pointed_out(file, source, saved)
   proof money_is_kept(file, source, saved)
   prove every at in 0..saved.months.size { promises.plays_month(saved, at) } by {
     month_plays(file, source, saved, at)

@@ -1,7 +1,9 @@
 // What the household should know before it carries on in the new app.
 import ./explain { amount }
+import ./ledger { Money }
 import ./migration { Migration }
 import ./old_rules { Move }
+import ./promises
 
 // The household acts on a notice in the new app, where the envelope's name may be gone, or may
 // belong to another category.
@@ -50,18 +52,44 @@ fn coming_resets(migration: Migration) -> List<Text> {
   notices
 }
 
+// Each of the first `count` envelopes has a notice, if it's a bill that's using another's money.
+pub spec fn cover_short_bills(migration: Migration, notices: [Text], count: Int) -> Bool {
+  closing = migration.history.months.last()?.old_month.closing else migration.budget.opening
+  homes = migration.grouping.category_of
+  every bill, envelope in migration.budget.envelopes {
+    every other, home in homes {
+      if bill < count
+          and envelope.kind == :yearly_bill
+          and home == homes[bill]
+          and closing.held[bill] < 0 < closing.held[other] {
+        any notice in notices { promises.warns_of(notice, envelope.name) }
+      }
+    }
+  }
+}
+
+fn shortfall_notice(migration: Migration, bill: Size, held: Money) -> Text {
+  proved require migration.grouping.members(migration.grouping.category_of[bill]).size > 1
+  claim promises.warns_of(result, migration.budget.envelopes[bill].name)
+
+  "{place(migration, bill)} ends {amount(-held)} overspent, and is using money that was set aside "
+    + "for another bill."
+}
+
 // A category's balance doesn't show that one of its bills is living off another's money.
 fn hidden_shortfalls(migration: Migration) -> List<Text> {
+  claim cover_short_bills(migration, result, migration.budget.envelopes.size)
+
   closing = migration.history.months.last()?.old_month.closing else migration.budget.opening
   var notices = List<Text>()
   for bill, envelope in migration.budget.envelopes {
+    invariant cover_short_bills(migration, notices, bill)
+
     if envelope.kind != :yearly_bill or closing.held[bill] >= 0 { continue }
     sharers = migration.grouping.members(migration.grouping.category_of[bill])
     if not sharers.any(other => closing.held[other] > 0) { continue }
-    notices.push(
-      "{place(migration, bill)} ends {amount(-closing.held[bill])} overspent, and is using money "
-        + "that was set aside for another bill."
-    )
+    prove sharers.has(bill)
+    notices.push(shortfall_notice(migration, bill, closing.held[bill]))
   }
 
   notices
@@ -111,6 +139,8 @@ fn month_taken_as_over(migration: Migration) -> List<Text> {
 }
 
 pub fn list(migration: Migration) -> List<Text> {
+  claim cover_short_bills(migration, result, migration.budget.envelopes.size)
+
   moves_out_of_bills(migration)
     + coming_resets(migration)
     + hidden_shortfalls(migration)

@@ -201,6 +201,27 @@ pub spec fn leaves_open_months_alone(file: OldFile, saved: NewFile) -> Bool {
   }
 }
 
+pub spec fn warns_of(notice: Str, bill: Str) -> Bool {
+  notice.starts_with("{bill} (now in the category ")
+    and notice.ends_with(" overspent, and is using money that was set aside for another bill.")
+}
+
+// The harm to rule out: a bill ends below zero, another in its category covers for it, and nothing
+// says so.
+pub spec fn points_out_short_bills(file: OldFile, saved: NewFile) -> Bool {
+  held = old_history.held_after(file, months_of(saved))
+  held.size == file.envelopes.size and every category in saved.categories {
+    every at, bill in file.envelopes {
+      every other_at, other in file.envelopes {
+        are_together = lists(category, bill.name) and lists(category, other.name)
+        if bill.kind == :yearly_bill and are_together and held[at] < 0 < held[other_at] {
+          any notice in saved.notices { warns_of(notice, bill.name) }
+        }
+      }
+    }
+  }
+}
+
 // A changed allocation comes with an explanation, and so does every figure that's combined.
 pub spec fn explains_changes(saved: NewFile) -> Bool {
   every at, category in saved.categories {

@@ -353,3 +353,20 @@ proof fn changes_are_explained(moved: Migration, saved: NewFile) {
     }
   }
 }
+
+proof fn short_bills_are_pointed_out(file: OldFile, moved: Migration, saved: NewFile) {
+  require old_budget.is_read_from(file, moved.budget), describes_all(saved.categories, moved)
+  require shows_all(saved.months, moved)
+  require every at in 0..saved.months.size { migration.replays_month(file, moved, at) }
+  require notices.cover_short_bills(moved, saved.notices, file.envelopes.size)
+  claim promises.points_out_short_bills(file, saved)
+
+  months = promises.months_of(saved)
+  closing = moved.history.months.last()?.old_month.closing else moved.budget.opening
+  if months.size > 0 {
+    prove migration.replays_month(file, moved, months.size - 1)
+    prove months == moved.history.months.map(each => each.month)[..months.size]
+  }
+
+  prove closing.held == old_history.held_after(file, months)
+}
