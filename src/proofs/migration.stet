@@ -45,6 +45,5 @@ proof fn replay_agrees(file: OldFile, moved: Migration, at: Int) {
   opening = if at == 0 { moved.budget.opening } else { months[at - 1].old_month.closing }
   if at > 0 { replay_agrees(file, moved, at - 1) }
   month_agrees(file, moved.budget, moved.budget.periods[at], opening, months[at].old_month.closing)
-  prove dates[..at + 1][..at] == dates[..at]
   prove opening.held == old_history.held_after(file, dates[..at])
 }

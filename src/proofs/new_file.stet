@@ -147,10 +147,7 @@ proof fn entry_comes_soon(file: OldFile, months: [time.YearMonth], start: Int) {
   claim any at in start..start + 25 { old_history.has_entry_in(file, months[at]) }
   decreases start
 
-  if start > 0 {
-    entry_comes_soon(file, months, start - 1)
-    prove months[start - 1] < months[months.size - 1]
-  }
+  if start > 0 { entry_comes_soon(file, months, start - 1) }
 }
 
 proof fn gaps_are_short(file: OldFile, months: [time.YearMonth]) {
@@ -362,11 +359,11 @@ proof fn short_bills_are_pointed_out(file: OldFile, moved: Migration, saved: New
   claim promises.points_out_short_bills(file, saved)
 
   months = promises.months_of(saved)
-  closing = moved.history.months.last()?.old_month.closing else moved.budget.opening
   if months.size > 0 {
-    prove migration.replays_month(file, moved, months.size - 1)
     prove months == moved.history.months.map(each => each.month)[..months.size]
   }
 
+  // The notices go by the replay's last balances, which are those that the promise goes by.
+  closing = moved.history.months.last()?.old_month.closing else moved.budget.opening
   prove closing.held == old_history.held_after(file, months)
 }
