@@ -1,7 +1,11 @@
 # Notes
 
 ## Open questions about the spec
-None.
+1. **Should a notice point out a bill whose overspending spilled into another bill?** Rule 10 goes
+   by closing balances, as its ticket says. If Car's 200.00 of overspending spills into Tax's
+   900.00, they end at 0.00 and 700.00, so neither is below zero. When the two share a category, no
+   notice mentions it, though the tax money is short. We take that as the household's own rule at
+   work. We could point out each such move, as we do for a bill's money that went to another kind.
 
 ## Rules that must always hold
 1. In every month, our envelopes plus our unassigned money come to the same total in both apps, to
@@ -21,20 +25,18 @@ None.
 ## Other rules
 - The history covers every month from the earliest entry's to the latest's, including empty ones.
   Entries may come in any order.
-- A budget is refused if, between two entries, more than 24 months in a row have no income,
-  allocation or purchase. An entry of 0.00 counts, and `current_month` doesn't. The message gives
-  the months of the entries on both sides of the earliest such gap.
-- Spills run at a month's end, once each, in the order listed. None runs in `current_month` or in
-  any later month, but the new app's resets do. `current_month` adds no months to the history.
-- Without `current_month`, every month is over. If a spill then moved money between two categories
-  in the last month, the final notice says so.
+- When a budget is refused for a gap of over 24 months, the message gives the months of the entries
+  on both sides of the earliest one.
+- `current_month` isn't an entry, so it adds no months and bridges no gap. It may lie before or
+  after all the entries. A value that isn't a month is refused, even `null`.
+- Spills run at a month's end, once each, in the order listed. In a month that isn't over they move
+  nothing, so they add nothing to an envelope's use, but the new app's resets still happen.
 - A spill out of a yearly bill is replayed, and isn't a merge. A notice points out each time that
   such money went to an envelope of another kind.
 - The notice for an ended spill says to move that money by hand. But for a leftover spill from a
   yearly bill into another kind, or an overspending spill from another kind into a bill, it says to
   move only what the bill won't need, whether or not the spill ever moved money.
-- Two yearly bills may share a category. A notice points out each one that ends the history below
-  zero while another in its category ends above zero. With no months, the opening balances count.
+- With no months, the notices about overspending go by the opening balances.
 - The notices come in this order: money that left a bill, overspent categories, bills that use
   another's money (in the envelopes' order), ended spills, and a last month that was taken as over.
 - The new app takes a shortfall from unassigned money at the start of the next month.

@@ -49,7 +49,8 @@ through. That's the opening balance and each month's allocation, spending and sp
 without their signs.
 
 When yearly bills share a category, its balance can hide that one of them is short. So a notice
-points out each bill that ends below zero while another in its category ends above zero.
+points out each bill that ends below zero while another in its category ends above zero. A bill
+whose overspending has spilled into another isn't below zero, so it gets no such notice.
 
 To choose for yourself, give envelopes a `category`. Those with the same one are combined under that
 name, along with an envelope that has that name and no `category`. Nothing else is added to it, so
