@@ -1,11 +1,11 @@
 # Notes
 
 ## Open questions about the spec
-1. **Should a notice point out a bill whose overspending spilled into another bill?** Rule 10 goes
-   by closing balances, as its ticket says. If Car's 200.00 of overspending spills into Tax's
-   900.00, they end at 0.00 and 700.00, so neither is below zero. When the two share a category, no
-   notice mentions it, though the tax money is short. We take that as the household's own rule at
-   work. We could point out each such move, as we do for a bill's money that went to another kind.
+1. **With a plan, should the advice for an ended spill between two bills change?** If Car's leftover
+   used to spill into Tax, and they're now in different categories, its notice still says to move
+   that money yourself. The plan runs no spills, so doing that as well would leave Car short. The
+   plan's ticket lists the notices that change, and this isn't one, so we left it. It could say to
+   move only what the bill won't need. README.md warns of this.
 
 ## Rules that must always hold
 1. In every month, our envelopes plus our unassigned money come to the same total in both apps, to
@@ -20,7 +20,13 @@
 7. Our old budget's file is never changed, and we never get half of a new one.
 8. No spill moves money in a month that isn't over.
 9. We're never told simply to move a yearly bill's money into another kind of envelope.
-10. A bill that ends up using another bill's money is always pointed out.
+10. A bill that ends below zero, and so uses another bill's money, is always pointed out.
+    Overspending that spilled from one bill into another needs no notice, since the plan makes it up.
+11. If we follow the plan in the new app, each bill has its whole cost when it's paid, without using
+    any other bill's money.
+12. A plan changes none of the history's categories, months or purchases, and a planned payment never
+    becomes a purchase.
+13. Every planned allocation is zero or more, and its explanation adds up.
 
 ## Other rules
 - The history covers every month from the earliest entry's to the latest's, including empty ones.
@@ -38,7 +44,15 @@
   move only what the bill won't need, whether or not the spill ever moved money.
 - With no months, the notices about overspending go by the opening balances.
 - The notices come in this order: money that left a bill, overspent categories, bills that use
-  another's money (in the envelopes' order), ended spills, and a last month that was taken as over.
+  another's money, bills that a plan saves nothing for (both in the envelopes' order), ended spills,
+  and a last month that was taken as over.
+- With a plan, the notice for an overspent category of yearly bills says that the plan allows for it.
+- A `cost` or a `due` that's `null` counts as left out, like an envelope's `category`.
+- How far a `due` is from the plan's start is only checked with `--plan`. If several are too far, the
+  first such bill is named.
+- A budget that can't be grouped exits with 1, even if its plan would be refused too.
+- If `current_month` leaves months between the history and the plan, nothing is allocated or paid in
+  them.
 - The new app takes a shortfall from unassigned money at the start of the next month.
 - The new app accepts a negative allocation.
 - A negative opening balance is a shortfall, which the new app resets in the first month.
@@ -49,8 +63,8 @@
 - A name that's easy to mistake is accepted, such as a category called "Unassigned", or two names
   that differ only in an inner space or an invisible character.
 - An unknown field, or an amount with a part of a cent, is refused.
-- So that no figure can overflow, a file's amounts, taken without their signs, may add up to at most
-  1,000,000,000,000,000.00.
+- So that no figure can overflow, a file's amounts and costs, taken without their signs, may add up
+  to at most 1,000,000,000,000,000.00.
 - When envelopes tie for least used, the ones that are listed first are combined.
 - A combined category is called "A + B + C", or "A + 3 more" if it has over three envelopes. If that
   name is taken, it gets a number, as in "A + B (2)".
