@@ -106,6 +106,7 @@ const max_turnover: Money = 1_000_000_000_000_000
 
 fn check_turnover(file: OldFile) {
   amounts = file.envelopes.map(envelope => envelope.opening)
+    + file.envelopes.map(envelope => Money(envelope.cost else 0))
     + file.income.map(payment => payment.amount)
     + file.allocations.map(allocation => allocation.amount)
     + file.purchases.map(purchase => purchase.amount)

@@ -28,8 +28,20 @@ pub table Kind | label: Str {
   yearly_bill  | "yearly bills"
 }
 
+pub type Cost = Money where it > 0, "must be above zero"
+
 // `kind` has no default, so that a yearly bill can't pass as everyday money by an oversight.
-pub data Envelope { name: Name, kind: Kind, opening: Money = 0, category: Name? }
+pub data Envelope {
+  name: Name,
+  kind: Kind,
+  opening: Money = 0,
+  category: Name?,
+  cost: Cost? = none,
+  due: time.YearMonth? = none,  // the month of its next unpaid bill
+}
+  where kind is :yearly_bill or (cost is none and due is none),
+    "`cost` and `due` are only for a yearly bill",
+    (cost is none) == (due is none), "needs both `cost` and `due`, or neither"
 
 // The category that an envelope asks for. If it names none, that's one with its own name.
 pub spec fn asks_for(envelope: Envelope) -> Text { envelope.category else envelope.name }

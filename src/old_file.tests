@@ -27,6 +27,38 @@ test "a name can't be blank or hold a control character" {
   }
 }
 
+test "a yearly bill has both a cost and a due month, or neither" {
+  tax = `"name": "Tax", "kind": "yearly_bill"`
+  bill = with_envelope(tax + `, "cost": 0.01, "due": "2026-10"`).envelopes[0]
+  expect bill.cost == Cost.of(0.01) and bill.due == time.YearMonth { year: 2026, month: 10 }
+  expect with_envelope(tax + `, "cost": null, "due": null`) == with_envelope(tax)
+
+  half = each(`"cost": 900`, `"due": "2026-10"`, `"cost": 900, "due": null`)
+  expect with_envelope(tax + ", " + half) fails json.Error { path: "envelopes[0]", .. }
+}
+
+test "a cost is above zero, and it's due in a month" {
+  (fields, path) = each(
+    (`"cost": 0, "due": "2026-10"`, "envelopes[0].cost"),
+    (`"cost": -900, "due": "2026-10"`, "envelopes[0].cost"),
+    (`"cost": 900.005, "due": "2026-10"`, "envelopes[0].cost"),
+    (`"cost": 900, "due": "2026-10-01"`, "envelopes[0].due"),
+  )
+  expect with_envelope(`"name": "Tax", "kind": "yearly_bill", ` + fields) fails json.Error {
+    path,
+    ..,
+  }
+}
+
+test "no other kind of envelope has a cost or a due month" {
+  kind = each(`"kind": "everyday", `, `"kind": "savings", `)
+  fields = each(`"cost": 900`, `"due": "2026-10"`, `"cost": 900, "due": "2026-10"`)
+  expect with_envelope(`"name": "Trip", ` + kind + fields) fails json.Error {
+    path: "envelopes[0]",
+    ..,
+  }
+}
+
 test "only a leftover has an amount to keep, which isn't negative" {
   expect with_spill(`"what": "leftover", "above": 5`).spills[0].above == Kept.of(5)
   expect with_spill(`"what": "leftover", "above": -5`) fails json.Error { .. }
