@@ -1,5 +1,6 @@
 // Works out what to allocate after the history, so that each yearly bill is ready when it's due.
 import time { YearMonth }
+import ./grouping { Grouping }
 import ./ledger { Money }
 import ./migration { Migration }
 import ./old_budget { OldBudget }
@@ -8,13 +9,17 @@ import ./old_file { Envelope }
 // How many months a plan has.
 pub type Length = Int where 1 <= it <= 120
 
-// Each list has an amount for each envelope. One that isn't a yearly bill is left as it was.
+// A category's figures for one month. `reset` is the shortfall that the new app has cleared.
+pub data Line { category: Size, reset: Money, allocation: Money, spent: Money, balance: Money }
+
+// Each list of amounts has one for each envelope. One that isn't a yearly bill is left as it was.
 pub data Month {
   month: YearMonth,
   extras: List<Money>,  // what brings an overspent bill back to zero
   shares: List<Money>,  // what's saved toward its cost
   spent: List<Money>,
   held: List<Money>,
+  lines: List<Line>,  // one for each category of yearly bills
 }
 
 // `opening` is what each envelope ended the history with.
@@ -82,20 +87,32 @@ fn step(envelope: Envelope, held: Money, start: YearMonth, month: YearMonth) -> 
   Step { extra, share, spent: if left == 1 { cost } else { 0 } }
 }
 
-fn plan_month(migration: Migration, opening: [Money], start: YearMonth, month: YearMonth) -> Month {
-  envelopes = migration.budget.envelopes
-  steps = List.filled_by(envelopes.size, at => step(envelopes[at], opening[at], start, month))
-  held = List.filled_by(steps.size, at => {
-    opening[at] + steps[at].extra + steps[at].share - steps[at].spent
+fn bill_categories(grouping: Grouping) -> List<Size> {
+  List
+    .filled_by(grouping.categories.size, at => Size(at))
+    .filter(at => grouping.categories[at].kind == :yearly_bill)
+}
+
+fn plan_month(grouping: Grouping, opening: [Money], start: YearMonth, month: YearMonth) -> Month {
+  steps =
+    List.filled_by(opening.size, at => step(grouping.envelopes[at], opening[at], start, month))
+  extras = steps.map(each => each.extra)
+  shares = steps.map(each => each.share)
+  spent = steps.map(each => each.spent)
+  held = List.filled_by(opening.size, at => opening[at] + extras[at] + shares[at] - spent[at])
+
+  began = grouping.combine(opening)
+  all_extras = grouping.combine(extras)
+  all_shares = grouping.combine(shares)
+  all_spent = grouping.combine(spent)
+  ended = grouping.combine(held)
+  lines = bill_categories(grouping).map(category => {
+    reset = max(-began[category], 0)
+    allocation = all_shares[category] + all_extras[category] - reset
+    Line { category, reset, allocation, spent: all_spent[category], balance: ended[category] }
   })
 
-  Month {
-    month,
-    extras: steps.map(each => each.extra),
-    shares: steps.map(each => each.share),
-    spent: steps.map(each => each.spent),
-    held,
-  }
+  Month { month, extras, shares, spent, held, lines }
 }
 
 pub fn make(migration: Migration, length: Length) -> Plan {
@@ -106,7 +123,8 @@ pub fn make(migration: Migration, length: Length) -> Plan {
   closing = migration.history.months.last()?.old_month.closing else migration.budget.opening
   var months = List<Month>()
   for month in start.through(last) {
-    months.push(plan_month(migration, months.last()?.held else closing.held, start, month))
+    opening = months.last()?.held else closing.held
+    months.push(plan_month(migration.grouping, opening, start, month))
   }
 
   Plan { opening: closing.held, months }

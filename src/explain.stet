@@ -1,4 +1,6 @@
-// Says in plain sentences why each figure in the new budget differs from the old one's.
+// Says in plain sentences why each figure in the new budget differs from the old one's, and what
+// makes up each figure in the plan.
+import ./bill_plan
 import ./ledger { Money }
 import ./migration { Migration }
 import ./old_rules { Move }
@@ -74,6 +76,13 @@ fn allocation(migration: Migration, rewritten: Allocation) -> List<Text> {
   sentences
 }
 
+fn outcome(migration: Migration, members: [Size], spent: [Money], held: [Money]) -> List<Text> {
+  [
+    "Spending is {breakdown(migration, members, spent)}.",
+    "The balance is {breakdown(migration, members, held)}.",
+  ]
+}
+
 // Explains one category's figures for one month. It's empty if they're the old envelope's own.
 pub fn line(migration: Migration, month: Month, at: Size) -> List<Text> {
   claim if migration.grouping.members(at).size > 1 or month.allocations[at].adjustments.size > 0 {
@@ -86,8 +95,31 @@ pub fn line(migration: Migration, month: Month, at: Size) -> List<Text> {
 
   ["The old allocation is {breakdown(migration, members, month.old_activity.allocated)}."]
     + changes
-    + [
-      "Spending is {breakdown(migration, members, month.old_activity.spent)}.",
-      "The balance is {breakdown(migration, members, month.old_month.closing.held)}.",
-    ]
+    + outcome(migration, members, month.old_activity.spent, month.old_month.closing.held)
+}
+
+// Explains one category's figures for a planned month. It's empty if they're just one bill's share.
+pub fn planned_line(
+  migration: Migration,
+  month: bill_plan.Month,
+  planned: bill_plan.Line,
+) -> List<Text> {
+  members = migration.grouping.members(planned.category)
+  var changes = members.filter(bill => month.extras[bill] > 0).map(bill => {
+    "{migration.envelope_name(bill)} began {amount(month.extras[bill])} overspent, so it gets that "
+      + "much extra."
+  })
+
+  if planned.reset > 0 {
+    changes.push(
+      "The new app has already taken {amount(planned.reset)} of that from unassigned money, so it "
+        + "isn't allocated again."
+    )
+  }
+
+  if members.size == 1 { return changes }
+
+  ["The shares are {breakdown(migration, members, month.shares)}."]
+    + changes
+    + outcome(migration, members, month.spent, month.held)
 }

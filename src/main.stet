@@ -3,6 +3,7 @@ import cli
 import io
 import json
 import system
+import ./bill_plan { Refusal }
 import ./grouping { MixedKinds }
 import ./new_file
 import ./old_budget { Flaw }
@@ -46,6 +47,7 @@ fn convert(source: [u8], max_categories: Int) -> new_file.NewFile {
     fail match e {
       json.Error(error) => failure(:bad_input, "the old budget can't be read: {error}")
       Flaw(flaw) => failure(:bad_input, flaw.message())
+      Refusal(refusal) => failure(:bad_input, refusal.message())
       MixedKinds(mixed) => failure(:does_not_fit, mixed.message())
       TooFewCategories(too_few) => failure(:does_not_fit, too_few.message())
     }

@@ -1,6 +1,7 @@
-// The new budget's history, as it's saved. README.md describes each field.
+// The new budget's history and plan, as they're saved. README.md describes each field.
 import json { Json }
 import time
+import ./bill_plan
 import ./explain
 import ./grouping
 import ./ledger { Money }
@@ -48,12 +49,27 @@ pub data Purchase {
   payee: Text?,
 }
 
+pub data Bill { name: Text, due: time.YearMonth, cost: Money, held: Money }
+
+pub data PlannedLine {
+  category: Text,
+  allocation: Money,
+  spent: Money,
+  balance: Money,
+  explanation: List<Text>,
+}
+
+pub data PlannedMonth { month: time.YearMonth, lines: List<PlannedLine> }
+
+pub data Plan { bills: List<Bill>, months: List<PlannedMonth> }
+
 pub data NewFile {
   opening_unassigned: Money,
   categories: List<Category>,
   months: List<Month>,
   income: List<Income>,
   purchases: List<Purchase>,
+  plan: Plan?,
   notices: List<Text>,
 }
 
@@ -106,7 +122,33 @@ fn purchase_entry(migration: Migration, purchase: old_budget.Purchase) -> Purcha
   }
 }
 
-pub fn convert(file: OldFile, max_categories: Int) -> NewFile {
+fn planned_month_entry(migration: Migration, month: bill_plan.Month) -> PlannedMonth {
+  lines = month.lines.map(line => PlannedLine {
+    category: migration.names[line.category],
+    allocation: line.allocation,
+    spent: line.spent,
+    balance: line.balance,
+    explanation: explain.planned_line(migration, month, line),
+  })
+
+  PlannedMonth { month: month.month, lines }
+}
+
+fn plan_entry(migration: Migration, plan: bill_plan.Plan) -> Plan {
+  var bills = List<Bill>()
+  for at, envelope in migration.budget.envelopes {
+    (some(cost), some(due)) = (envelope.cost, envelope.due) else continue
+    bills.push(Bill { name: envelope.name, due, cost, held: plan.opening[at] })
+  }
+
+  Plan { bills, months: plan.months.map(month => planned_month_entry(migration, month)) }
+}
+
+pub fn convert(
+  file: OldFile,
+  max_categories: Int,
+  plan_length: bill_plan.Length? = none,
+) -> NewFile {
   claim if succeeds { result.categories.size <= max_categories }
   claim if succeeds { promises.names_differ(result) }
   claim if succeeds { promises.places_each_envelope(file, result) }
@@ -137,6 +179,7 @@ pub fn convert(file: OldFile, max_categories: Int) -> NewFile {
   }
 
   moved = migration.migrate(file, max_categories)
+  plan = plan_length.map(length => bill_plan.make(moved, length))
   spec source = moved
   saved = NewFile {
     opening_unassigned: moved.history.new_opening.unassigned,
@@ -144,6 +187,7 @@ pub fn convert(file: OldFile, max_categories: Int) -> NewFile {
     months: moved.history.months.map(month => month_entry(moved, month)),
     income: moved.budget.income,
     purchases: moved.budget.purchases.map(purchase => purchase_entry(moved, purchase)),
+    plan: plan.map(made => plan_entry(moved, made)),
     notices: notices.list(moved),
   }
 

@@ -1,9 +1,10 @@
 // Checks the saved file against a slow model of both apps. The model works in cents, by name, from
 // the entries in the two files, and calls none of the program's code.
+import ./bill_plan { Refusal }
 import ./grouping { MixedKinds }
 import ./old_file { Envelope, Name, Spilled }
 import ./planner { TooFewCategories }
-import ./samples { Limit, Sample, written }
+import ./samples { Limit, PlanSample, Sample, written }
 
 // The samples' names are all ASCII.
 fn key(name: Str) -> Text { name.trim().lower_ascii() }
@@ -278,17 +279,22 @@ fn check_entries(file: OldFile, saved: NewFile) {
   }
 }
 
-fn check_months(file: OldFile, saved: NewFile) {
-  var old_app = App {
+fn open_old_app(file: OldFile) -> App {
+  App {
     held: Map.of(file.envelopes, envelope => (key(envelope.name), envelope.opening.units)),
     unassigned: file.opening_unassigned.units,
   }
+}
 
-  var new_app = App {
+fn open_new_app(saved: NewFile) -> App {
+  App {
     held: Map.of(saved.categories, category => (key(category.name), category.opening.units)),
     unassigned: saved.opening_unassigned.units,
   }
+}
 
+fn check_months(file: OldFile, saved: NewFile) {
+  var old_app = open_old_app(file), new_app = open_new_app(saved)
   var about_bills = List<Text>(), transfers = List<Transfer>()
   for month in saved.months {
     openings = saved.categories.map(category => new_app.balance(category.name))
@@ -389,4 +395,130 @@ test "a yearly bill's category never shares its name with everyday money" {
   })
 
   check_conversion(OldFile { envelopes, purchases }, each(1..=4))
+}
+
+fn month_number(month: time.YearMonth) -> Int { month.year * 12 + month.month }
+
+// A yearly bill in the model of the plan, and what it got and paid in the latest month.
+data Saver {
+  name: Text,
+  cost: Int,  // 0 if it has none
+  next_due: Int?,
+  held: Int,
+  extra: Int = 0,
+  share: Int = 0,
+  spent: Int = 0,
+}
+
+fn Saver.play(edit self, month: Int) {
+  @extra = max(-@held, 0)
+  @held += @extra
+  due = @next_due else return
+  months_left = max(due, month) - month + 1
+  @share = if @held >= @cost { 0 } else { (@cost - @held + months_left - 1) / months_left }
+  @held += @share
+  @spent = 0
+  if due <= month {
+    expect @held >= @cost
+    @spent = @cost
+    @held -= @cost
+    @next_due = due + 12
+  }
+}
+
+fn planned_sentences(bills: [Saver], reset: Int) -> List<Text> {
+  var sentences = List<Text>()
+  if bills.size > 1 {
+    shares = bills.map(bill => "{bill.name} {written(bill.share)}")
+    sentences.push("The shares are {shares.join(" + ")}.")
+  }
+
+  for bill in bills.filter(each => each.extra > 0) {
+    sentences.push("{bill.name} began {written(bill.extra)} overspent, so it gets that much extra.")
+  }
+
+  if reset > 0 {
+    sentences.push(
+      "The new app has already taken {written(reset)} of that from unassigned money, so it isn't "
+        + "allocated again."
+    )
+  }
+
+  if bills.size > 1 {
+    spending = bills.map(bill => "{bill.name} {written(bill.spent)}")
+    balances = bills.map(bill => "{bill.name} {written(bill.held)}")
+    sentences.push("Spending is {spending.join(" + ")}.")
+    sentences.push("The balance is {balances.join(" + ")}.")
+  }
+
+  sentences
+}
+
+// Follows one line of the plan in the new app, which has to end up with just what its bills hold.
+fn check_planned_line(edit new_app: App, line: PlannedLine, bills: [Saver]) {
+  reset = max(-new_app.balance(line.category), 0)
+  new_app.allocate(line.category, reset + line.allocation.units)
+  new_app.add(line.category, -line.spent.units)
+  expect line.allocation >= 0
+  expect line.allocation.units == bills.sum(bill => bill.share + bill.extra) - reset
+  expect line.spent.units == bills.sum(bill => bill.spent)
+  expect line.balance.units == new_app.balance(line.category) == bills.sum(bill => bill.held)
+  expect line.explanation == planned_sentences(bills, reset)
+}
+
+fn check_plan(file: OldFile, saved: NewFile, start: Int, length: Int) {
+  var old_app = open_old_app(file), new_app = open_new_app(saved)
+  for month in saved.months {
+    _ = play_old_month(edit old_app, file, month.month)
+    play_new_month(edit new_app, saved, month)
+  }
+
+  var savers = file.envelopes.filter(each => each.kind == :yearly_bill).map(bill => Saver {
+    name: bill.name,
+    cost: bill.cost?.units else 0,
+    next_due: bill.due.map(month_number),
+    held: old_app.balance(bill.name),
+  })
+
+  plan = saved.plan else panic("a plan was asked for")
+  expect plan.bills.map(
+    bill => (bill.name, month_number(bill.due), bill.cost.units, bill.held.units)
+  ) == savers.filter_map(bill => (bill.name, try bill.next_due, bill.cost, bill.held))
+  expect plan.months.size == length
+
+  categories = saved.categories.filter(category => category.kind == :yearly_bill)
+  for elapsed, month in plan.months {
+    expect month_number(month.month) == start + elapsed
+    expect month.lines.map(line => line.category) == categories.map(category => category.name)
+    for edit saver in savers { saver.play(start + elapsed) }
+    for at, line in month.lines {
+      check_planned_line(
+        edit new_app,
+        line,
+        savers.filter(bill => lists(categories[at], bill.name)),
+      )
+    }
+  }
+}
+
+test "the saved plan, followed in a model of the new app, matches a model of each bill" (
+  sample: PlanSample,
+  limit: Limit,
+) {
+  // The tests above check which budgets are refused without a plan.
+  file = sample.file()
+  unplanned = convert(file, limit) catch _ { return }
+  expect unplanned.plan is none
+
+  after_history = unplanned.months.map(month => month_number(month.month) + 1)
+  starts = after_history + [file.current_month].filter_map(month => month.map(month_number))
+  waits = file.envelopes.filter_map(bill => month_number(try bill.due) - (try starts.max()))
+  if waits.is_empty() or not waits.all(wait => -11 <= wait <= 24) {
+    expect convert(file, limit, sample.length) fails Refusal(_)
+    return
+  }
+
+  saved = json.decode_strict<NewFile>(convert(file, limit, sample.length).encode())
+  expect NewFile { ..saved, plan: none, notices: unplanned.notices } == unplanned
+  check_plan(file, saved, starts.max() else panic("a bill has a wait"), sample.length)
 }

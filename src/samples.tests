@@ -1,7 +1,10 @@
 // Small budgets for generated tests. They have few names and months, so that entries often meet.
 import time
+import ./bill_plan
 import ./ledger { Money }
-import ./old_file { Allocation, Envelope, Income, Kept, Kind, Name, OldFile, Purchase, Spilled }
+import ./old_file {
+  Allocation, Cost, Envelope, Income, Kept, Kind, Name, OldFile, Purchase, Spilled,
+}
 
 pub type Slot = Int where 0 <= it < 5
 pub type MonthNumber = Int where 0 <= it < 4
@@ -87,6 +90,27 @@ pub fn Sample.file(self) -> OldFile {
           above: if what is :leftover { Kept.of(Money.units(kept)) } else { none },
         })
       }
+    }
+  }
+
+  file
+}
+
+pub type Price = Int where 1 <= it <= 900
+
+// A plan starts in month -1 to 4, so a few of these are too far from it.
+pub type DueMonth = Int where -9 <= it <= 25
+
+// A budget that's mostly yearly bills, and a plan for it.
+pub data PlanSample { sample: Sample, bills: [(Price, DueMonth)?; 5], length: bill_plan.Length }
+
+pub fn PlanSample.file(self) -> OldFile {
+  var file = @sample.file()
+  for slot, edit envelope in file.envelopes {
+    if slot > 0 { envelope.kind = :yearly_bill }
+    if envelope.kind == :yearly_bill and @bills[slot] is some((price, due)) {
+      cost = Cost.of(@sample.money(price).div(5, :up)) else panic("a price is above zero")
+      envelope = Envelope { ..envelope, cost, due: date_in(due).year_month() }
     }
   }
 
