@@ -20,12 +20,16 @@ data Options {
   old_budget: cli.File,
   max_categories: CategoryLimit,  // how many categories the new app allows
   out: cli.File?,                 // where to save the new budget; without it, nothing is saved
+  plan: bill_plan.Length?,        // also plan this many months of saving for the yearly bills
 }
 
 type CategoryLimit = Int where it >= 1, "must be at least 1"
 
 Options is cli.Cli {
-  old_budget as "OLD_BUDGET", max_categories as "-n --max-categories N", out as "-o --out FILE"
+  old_budget as "OLD_BUDGET",
+  max_categories as "-n --max-categories N",
+  out as "-o --out FILE",
+  plan as "--plan N"
 }
 
 table Trouble  | exit_code: u8 {
@@ -38,12 +42,16 @@ data Failure { trouble: Trouble, message: Text }
 
 fn failure(trouble: Trouble, message: Str) -> Failure { Failure { trouble, message } }
 
-fn convert(source: [u8], max_categories: Int) -> new_file.NewFile {
+fn convert(
+  source: [u8],
+  max_categories: Int,
+  plan_length: bill_plan.Length? = none,
+) -> new_file.NewFile {
   claim if succeeds {
-    new_file.convert(old_file.parse(source), max_categories) == result
+    new_file.convert(old_file.parse(source), max_categories, plan_length) == result
   }
 
-  new_file.convert(old_file.parse(source), max_categories) catch e {
+  new_file.convert(old_file.parse(source), max_categories, plan_length) catch e {
     fail match e {
       json.Error(error) => failure(:bad_input, "the old budget can't be read: {error}")
       Flaw(flaw) => failure(:bad_input, flaw.message())
@@ -78,12 +86,14 @@ fn save(out: Path, old_budget: Path, contents: Str) {
 
 fn run(options: Options) {
   // What's saved is the conversion of the file that was named, and it goes where it was asked to.
-  claim before convert(source, limit) {
-    limit == options.max_categories and any io.read(_, _) returned bytes { bytes == source }
+  claim before convert(source, limit, plan_length) {
+    limit == options.max_categories
+      and plan_length == options.plan
+      and any io.read(_, _) returned bytes { bytes == source }
   }
 
   claim before save(_, _, contents) {
-    any convert(_, _) returned new_budget {
+    any convert(_, _, _) returned new_budget {
       any new_file.NewFile.encode(encoded) returned text {
         encoded == new_budget and text == contents
       }
@@ -98,7 +108,7 @@ fn run(options: Options) {
   claim if succeeds and options.out is not none { save returned _ }
 
   source = io.read(options.old_budget.path()) catch e { fail failure(:bad_input, "{e}") }
-  new_budget = convert(source, options.max_categories)
+  new_budget = convert(source, options.max_categories, options.plan)
   if options.out is some(out) {
     save(out.path(), options.old_budget.path(), new_budget.encode())
   }

@@ -151,6 +151,74 @@ test "a mistyped year is refused, with no report and nothing saved" with scenari
   })
 }
 
+const one_bill = `{"current_month": "2026-04", "envelopes": [`
+  + `{"name": "Tax", "kind": "yearly_bill", "opening": -20, "cost": 900, "due": "2026-05"}]}`
+
+test "a plan is saved with these fields, and only if it's asked for" with scenarios {
+  with_tool(() => {
+    write_file("bill.json", one_bill)
+    expect run_command("bill.json -n 1 -o new.json").exit_code == 0
+    expect read_file("new.json")?.contains(`"plan"`) == false
+
+    expect run_command("bill.json -n 1 --plan 1 -o new.json").exit_code == 0
+    plan = json.pretty(
+      `{"bills":[{"name":"Tax","due":"2026-05","cost":900.00,"held":-20.00}],`
+        + `"months":[{"month":"2026-04","lines":[{"category":"Tax","allocation":450.00,`
+        + `"spent":0.00,"balance":450.00,"explanation":[`
+        + `"Tax began 20.00 overspent, so it gets that much extra.",`
+        + `"The new app has already taken 20.00 of that from unassigned money, so it isn't `
+        + `allocated again."]}],`
+        + `"total_allocation":450.00,"total_spent":0.00,"total_balance":450.00}]}`
+    )
+    expect json.pretty(json.parse(read_file("new.json") else "").at("plan").json()) == plan
+  })
+}
+
+test "a plan has 1 to 120 months" with scenarios {
+  with_tool(() => {
+    write_file("bill.json", one_bill)
+    expect run_command("bill.json -n 1 --plan 120").stdout.count(", planned\n") == 120
+    for length in ["0", "121", "-1", "1.5", ""] {
+      refused = run_command("bill.json -n 1 --plan {length}")
+      expect refused.exit_code == 2 and refused.stdout == ""
+    }
+  })
+}
+
+test "a plan that can't be made is refused, with no report and nothing saved" with scenarios {
+  (written, mistake, message) = each(
+    (
+      `"current_month": "2026-04", `,
+      "",
+      "the plan has no month to start in: the budget has no history, so give it a current_month",
+    ),
+    ("2026-0", "9999-0", "the plan would pass 9999-12"),
+    (
+      `, "cost": 900, "due": "2026-05"`,
+      "",
+      "there's nothing to plan: give a yearly bill its cost and due month",
+    ),
+    (
+      "2026-05",
+      "2025-04",
+      `"Tax" is due in 2025-04, more than 11 months before the plan starts in 2026-04, so `
+        + "check the month of its next unpaid bill",
+    ),
+    (
+      "2026-05",
+      "2028-05",
+      `"Tax" is due in 2028-05, more than 24 months after the plan starts in 2026-04, so `
+        + "check the month of its next unpaid bill",
+    ),
+  )
+  with_tool(() => {
+    write_file("bill.json", one_bill.replace(written, mistake))
+    expect run_command("bill.json -n 1 --plan 12 -o new.json") == refusal(2, message)
+    expect read_file("new.json") is none
+    expect run_command("bill.json -n 1").exit_code == 0
+  })
+}
+
 test "an earlier new budget is replaced by a run that succeeds, and by no other" with scenarios {
   with_tool(() => {
     write_file("new.json", "earlier")

@@ -59,7 +59,13 @@ pub data PlannedLine {
   explanation: List<Text>,
 }
 
-pub data PlannedMonth { month: time.YearMonth, lines: List<PlannedLine> }
+pub data PlannedMonth {
+  month: time.YearMonth,
+  lines: List<PlannedLine>,
+  total_allocation: Money,
+  total_spent: Money,
+  total_balance: Money,
+}
 
 pub data Plan { bills: List<Bill>, months: List<PlannedMonth> }
 
@@ -131,7 +137,13 @@ fn planned_month_entry(migration: Migration, month: bill_plan.Month) -> PlannedM
     explanation: explain.planned_line(migration, month, line),
   })
 
-  PlannedMonth { month: month.month, lines }
+  PlannedMonth {
+    month: month.month,
+    lines,
+    total_allocation: lines.sum(line => line.allocation),
+    total_spent: lines.sum(line => line.spent),
+    total_balance: lines.sum(line => line.balance),
+  }
 }
 
 fn plan_entry(migration: Migration, plan: bill_plan.Plan) -> Plan {

@@ -2,7 +2,7 @@
 import unicode
 import unicode/wrapping
 import ./explain { amount }
-import ./new_file { Month, NewFile }
+import ./new_file { Bill, Month, NewFile, PlannedMonth }
 
 const page_width = 80.0
 
@@ -52,10 +52,37 @@ fn month_section(month: Month) -> Text {
     + month.lines.map(line => explanation(line.category, line.explanation)).join("")
 }
 
+fn bills_section(bills: [Bill]) -> Text {
+  var rows: List<List<Text>> = [["Bill", "Due", "Cost", "Held now"]]
+  for bill in bills {
+    rows.push([bill.name, "{bill.due}", amount(bill.cost), amount(bill.held)])
+  }
+
+  heading("The plan for yearly bills") + unicode.format_table(rows, [:left, :left, :right, :right])
+}
+
+fn planned_section(month: PlannedMonth) -> Text {
+  var rows: List<List<Text>> = [["Category", "Allocation", "Spent", "Balance"]]
+  for line in month.lines {
+    rows.push([line.category, amount(line.allocation), amount(line.spent), amount(line.balance)])
+  }
+
+  totals = [month.total_allocation, month.total_spent, month.total_balance]
+  rows.push(["Total"] + totals.map(figure => amount(figure)))
+  heading("{month.month}, planned")
+    + unicode.format_table(rows, [:left, :right, :right, :right])
+    + month.lines.map(line => explanation(line.category, line.explanation)).join("")
+}
+
 // The notices come last, where they're still on the screen after a long history.
 pub fn render(budget: NewFile) -> Text {
   var sections: List<Text> = [categories_section(budget)]
   for month in budget.months { sections.push(month_section(month)) }
+
+  if budget.plan is some(plan) {
+    sections.push(bills_section(plan.bills))
+    for month in plan.months { sections.push(planned_section(month)) }
+  }
 
   if not budget.notices.is_empty() {
     sections.push(heading("Before you carry on") + bullets(budget.notices, ""))

@@ -1,7 +1,7 @@
 import time
 import ./ledger { Money }
 import ./old_file
-import ./samples { Limit, Sample }
+import ./samples { Limit, PlanSample, Sample }
 
 fn shown(money: Money) -> Text { samples.written(money.units) }
 
@@ -25,6 +25,32 @@ fn read_back(report: Str) -> List<Text> {
 fn listed(title: Str, sentences: [Text]) -> List<Text> {
   if sentences.is_empty() { return [] }
   [Text(title)] + sentences.map(sentence => "- {sentence}")
+}
+
+fn plan_contents(plan: new_file.Plan) -> List<Text> {
+  var lines: List<Text> = ["The plan for yearly bills", "Bill Due Cost Held now"]
+  for bill in plan.bills {
+    lines.push("{bill.name} {bill.due} {shown(bill.cost)} {shown(bill.held)}")
+  }
+
+  for month in plan.months {
+    lines.push("{month.month}, planned")
+    lines.push("Category Allocation Spent Balance")
+    for line in month.lines {
+      lines.push(
+        "{line.category} {shown(line.allocation)} {shown(line.spent)} {shown(line.balance)}"
+      )
+    }
+
+    lines.push(
+      "Total {shown(month.lines.sum(line => line.allocation))} "
+        + "{shown(month.lines.sum(line => line.spent))} "
+        + "{shown(month.lines.sum(line => line.balance))}"
+    )
+    for line in month.lines { lines += listed(line.category, line.explanation) }
+  }
+
+  lines
 }
 
 // All that the report has to say about a saved budget, in order.
@@ -53,6 +79,7 @@ fn contents(saved: NewFile) -> List<Text> {
     for line in month.lines { lines += listed(line.category, line.explanation) }
   }
 
+  if saved.plan is some(plan) { lines += plan_contents(plan) }
   lines += listed("Before you carry on", saved.notices)
   lines.map(line => single_spaced(line))
 }
@@ -63,6 +90,12 @@ test "the report has every figure and sentence of the saved budget" (sample: Sam
   report = render(saved)
   expect read_back(report) == contents(saved)
   expect report.lines().all(line => not line.trim().starts_with("- ") or line.size <= 80)
+}
+
+test "it has those of a plan too" (sample: PlanSample, limit: Limit) {
+  // The tests of new_file check which plans are refused.
+  saved = new_file.convert(sample.file(), limit, sample.length) catch _ { return }
+  expect read_back(render(saved)) == contents(saved)
 }
 
 test "every figure that's below zero keeps its sign" {
