@@ -200,7 +200,7 @@ pub fn convert(
     income: moved.budget.income,
     purchases: moved.budget.purchases.map(purchase => purchase_entry(moved, purchase)),
     plan: plan.map(made => plan_entry(moved, made)),
-    notices: notices.list(moved),
+    notices: notices.list(moved, has_plan: plan is not none),
   }
 
   proof categories_are_right(file, source, saved)

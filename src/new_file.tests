@@ -178,7 +178,8 @@ fn are_together(saved: NewFile, first: Str, second: Str) -> Bool {
 }
 
 // After those about bills, there's a notice for each last shortfall, each bill that uses another's
-// money, each spill that ends, and a last month whose spills may have run too soon.
+// money, each that a plan saves nothing for, each spill that ends, and a last month whose spills
+// may have run too soon.
 fn check_notices(
   file: OldFile,
   saved: NewFile,
@@ -191,7 +192,12 @@ fn check_notices(
   for category in saved.categories {
     held = new_app.balance(category.name)
     if held < 0 {
-      notices.push("{category.name} ends {written(-held)} overspent.")
+      is_planned = saved.plan is not none and category.kind == :yearly_bill
+      notices.push(
+        "{category.name} ends {written(-held)} overspent. Next month the new app will take that "
+          + "from unassigned money, "
+          + if is_planned { "and the plan allows for that." } else { "so allocate that much less" }
+      )
     }
   }
 
@@ -201,6 +207,14 @@ fn check_notices(
     if held < 0
         and bills.any(other => are_together(saved, bill, other) and old_app.balance(other) > 0) {
       notices.push("{located(saved, bill)} ends {written(-held)} overspent, and is using money")
+    }
+  }
+
+  for bill in bills {
+    if saved.plan is not none and envelope_called(file, bill).cost is none {
+      notices.push(
+        "{located(saved, bill)} has no cost or due month, so the plan saves nothing for it."
+      )
     }
   }
 
@@ -520,5 +534,6 @@ test "the saved plan, followed in a model of the new app, matches a model of eac
 
   saved = json.decode_strict<NewFile>(convert(file, limit, sample.length).encode())
   expect NewFile { ..saved, plan: none, notices: unplanned.notices } == unplanned
+  check_months(file, saved)
   check_plan(file, saved, starts.max() else panic("a bill has a wait"), sample.length)
 }

@@ -38,14 +38,20 @@ fn moves_out_of_bills(migration: Migration) -> List<Text> {
 }
 
 // The history ends before the month in which the new app will reset these.
-fn coming_resets(migration: Migration) -> List<Text> {
+fn coming_resets(migration: Migration, has_plan: Bool) -> List<Text> {
   closing = migration.history.months.last()?.new_closing else migration.history.new_opening
   var notices = List<Text>()
   for category, held in closing.held {
     if held >= 0 { continue }
+    advice = if has_plan and migration.grouping.categories[category].kind == :yearly_bill {
+      "and the plan allows for that"
+    } else {
+      "so allocate that much less than usual to stay as you were"
+    }
+
     notices.push(
       "{migration.names[category]} ends {amount(-held)} overspent. Next month the new app will take "
-        + "that from unassigned money, so allocate that much less than usual to stay as you were."
+        + "that from unassigned money, {advice}."
     )
   }
 
@@ -95,6 +101,18 @@ fn hidden_shortfalls(migration: Migration) -> List<Text> {
   notices
 }
 
+fn unplanned_bills(migration: Migration) -> List<Text> {
+  var notices = List<Text>()
+  for bill, envelope in migration.budget.envelopes {
+    if envelope.kind != :yearly_bill or envelope.cost is not none { continue }
+    notices.push(
+      "{place(migration, bill)} has no cost or due month, so the plan saves nothing for it."
+    )
+  }
+
+  notices
+}
+
 fn advice_for(migration: Migration, spill: old_rules.Spill) -> Text {
   (giver, receiver) = match spill.what {
     :leftover(_) => (spill.from, spill.into)
@@ -138,12 +156,13 @@ fn month_taken_as_over(migration: Migration) -> List<Text> {
   ]
 }
 
-pub fn list(migration: Migration) -> List<Text> {
+pub fn list(migration: Migration, has_plan: Bool = false) -> List<Text> {
   claim cover_short_bills(migration, result, migration.budget.envelopes.size)
 
   moves_out_of_bills(migration)
-    + coming_resets(migration)
+    + coming_resets(migration, has_plan)
     + hidden_shortfalls(migration)
+    + (if has_plan { unplanned_bills(migration) } else { [] })
     + ended_spills(migration)
     + month_taken_as_over(migration)
 }
