@@ -5,6 +5,7 @@ import server/scenarios {
 
 const pension: Str = embed "../examples/pension.json"
 const pension_report: Str = embed "../examples/pension-report.txt"
+const plans = embed "../examples/plans/"
 
 fn with_tool(scene: fn()) {
   scenarios.run(main, autostart: false, files: [("old.json", pension)], scene)
@@ -148,6 +149,52 @@ test "a mistyped year is refused, with no report and nothing saved" with scenari
         + "check the dates. If the gap is real, bridge it with entries of 0.00",
     )
     expect read_file("new.json") is none
+  })
+}
+
+fn plan_example(name: Str) -> Text {
+  found = plans.first_where(file => file.0 == name) else panic("that's an example")
+  found.1.utf8_lossy()
+}
+
+test "each example of a plan prints its report" with scenarios {
+  (name, options) = each(
+    ("one-bill", "-n 2 --plan 4"),
+    ("shared-category", "-n 1 --plan 3"),
+    ("overspent", "-n 3 --plan 2"),
+    ("due-now", "-n 3 --plan 2"),
+    ("late-start", "-n 1 --plan 2"),
+    ("no-plan", "-n 2"),
+  )
+  with_tool(() => {
+    write_file("bills.json", plan_example("{name}.json"))
+    expect run_command("bills.json {options}")
+      == CommandResult { stdout: plan_example("{name}.txt") }
+  })
+}
+
+test "a bill that's due too far ahead is named, and so is a cost on savings" with scenarios {
+  with_tool(() => {
+    write_file(
+      "far.json",
+      `{"envelopes": [{"name": "Tax", "kind": "yearly_bill", "cost": 900, "due": "2028-05"}], `
+        + `"allocations": [{"month": "2026-03", "envelope": "Tax", "amount": 75}]}`,
+    )
+    expect run_command("far.json -n 1 --plan 12") == refusal(
+      2,
+      `"Tax" is due in 2028-05, more than 24 months after the plan starts in 2026-04, so check `
+        + "the month of its next unpaid bill",
+    )
+    write_file(
+      "savings.json",
+      `{"envelopes": [{"name": "Holiday", "kind": "savings", "cost": 900, "due": "2026-07"}], `
+        + `"allocations": [{"month": "2026-03", "envelope": "Holiday", "amount": 75}]}`,
+    )
+    expect run_command("savings.json -n 1") == refusal(
+      2,
+      `the old budget can't be read: "envelopes[0]": `
+        + "`cost` and `due` are only for a yearly bill",
+    )
   })
 }
 

@@ -1,0 +1,50 @@
+The new categories
+==================
+Category    For           Opening balance
+Tax + Car   yearly bills         1,300.00
+Unassigned                           0.00
+
+Tax + Car
+  - It combines 2 envelopes for yearly bills, to fit the limit.
+  - Its opening balance is Tax 900.00 + Car 400.00.
+
+2026-03, with income of 0.00
+============================
+Category        Old allocation  New allocation   Spent  Balance
+Tax + Car                 0.00            0.00  600.00   700.00
+Unassigned                                                 0.00
+Total, new app                                           700.00
+Total, old app                                           700.00
+
+Tax + Car
+  - The old allocation is Tax 0.00 + Car 0.00.
+  - Spending is Tax 0.00 + Car 600.00.
+  - The balance is Tax 700.00 + Car 0.00.
+
+The plan for yearly bills
+=========================
+Bill  Due        Cost  Held now
+Tax   2028-06  900.00    700.00
+Car   2025-07  100.00      0.00
+
+2026-06, planned
+================
+Category   Allocation   Spent  Balance
+Tax + Car      108.00  100.00   708.00
+Total          108.00  100.00   708.00
+
+Tax + Car
+  - The shares are Tax 8.00 + Car 100.00.
+  - Spending is Tax 0.00 + Car 100.00.
+  - The balance is Tax 708.00 + Car 0.00.
+
+2026-07, planned
+================
+Category   Allocation   Spent  Balance
+Tax + Car      108.00  100.00   716.00
+Total          108.00  100.00   716.00
+
+Tax + Car
+  - The shares are Tax 8.00 + Car 100.00.
+  - Spending is Tax 0.00 + Car 100.00.
+  - The balance is Tax 716.00 + Car 0.00.
