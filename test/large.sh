@@ -49,3 +49,35 @@ awk 'BEGIN {
 "$PROGRAM" old.json --max-categories 1 > report.txt
 expect_months 120000
 grep -qF 'Food ends 1,000,000,000,000,000.00 overspent' report.txt
+
+# Fails unless the plan has 120 months, with nothing below zero, and its last has these totals.
+expect_plan() {
+  awk -v expected="$1" '
+    /, planned$/ { months++ }
+    /^Before you carry on/ { exit }
+    months && / -[0-9]/ { is_negative = 1 }
+    months && /^Total / { totals = $2 " " $3 " " $4 }
+    END { exit is_negative || months != 120 || totals != expected }
+  ' report.txt
+}
+
+# The longest plan, for 2,000 overspent bills in 500 categories.
+awk 'BEGIN {
+  printf "{\"current_month\": \"2026-01\", \"envelopes\": ["
+  for (e = 0; e < 2000; e++) {
+    printf "%s{\"name\": \"E%d\", \"kind\": \"yearly_bill\", \"category\": \"C%d\", ",
+      e ? "," : "", e, e % 500
+    printf "\"opening\": -%d, \"cost\": 120, \"due\": \"2026-12\"}", e + 1
+  }
+  print "]}"
+}' > old.json
+"$PROGRAM" old.json --max-categories 500 --plan 120 --out new.json > report.txt
+expect_plan '20,000.00 240,000.00 0.00'
+
+# The latest plan that dates allow, with the most money that a file may hold.
+cat > old.json <<'END'
+{"current_month": "9990-01", "envelopes": [{"name": "Tax", "kind": "yearly_bill",
+ "opening": -400000000000000, "cost": 600000000000000, "due": "9989-12"}]}
+END
+"$PROGRAM" old.json --max-categories 1 --plan 120 > report.txt
+expect_plan '50,000,000,000,000.00 600,000,000,000,000.00 0.00'
