@@ -1,10 +1,11 @@
 // Works out what to allocate after the history, so that each yearly bill is ready when it's due.
 import time { YearMonth }
-import ./grouping { Grouping }
+import ./grouping { Grouping, share }
 import ./ledger { Money }
 import ./migration { Migration }
 import ./old_budget { OldBudget }
 import ./old_file { Envelope }
+import ./plan_rules
 
 // How many months a plan has.
 pub type Length = Int where 1 <= it <= 120
@@ -24,6 +25,65 @@ pub data Month {
 
 // `opening` is what each envelope ended the history with.
 pub data Plan { opening: List<Money>, months: List<Month> }
+
+pub spec fn bill_positions(grouping: Grouping) -> [Int] {
+  range_list(0, grouping.categories.size).filter(at => grouping.categories[at].kind == :yearly_bill)
+}
+
+// A category's figures are those of its bills, less the shortfall that it began the month with.
+pub spec fn adds_up(line: Line, homes: [Size], opening: [Money], month: Month) -> Bool {
+  line.reset == max(-share(homes, opening, line.category), 0)
+    and line.allocation
+      == share(homes, month.shares, line.category)
+        + share(homes, month.extras, line.category)
+        - line.reset
+    and line.spent == share(homes, month.spent, line.category)
+    and line.balance == share(homes, month.held, line.category)
+}
+
+// This is the month that comes `at` months after the start, if the envelopes began it with
+// `opening`.
+pub spec fn follows_rules(
+  grouping: Grouping,
+  opening: [Money],
+  start: YearMonth,
+  at: Int,
+  month: Month,
+) -> Bool {
+  start.months_until(month.month) == at
+    and opening.size == grouping.envelopes.size
+    and month.held.size == opening.size
+    and month.extras == plan_rules.all_extras(grouping.envelopes, opening)
+    and month.shares == plan_rules.all_shares(grouping.envelopes, opening, start, at)
+    and month.spent == plan_rules.all_payments(grouping.envelopes, start, at)
+    and (every each, held in month.held {
+      held == opening[each] + month.extras[each] + month.shares[each] - month.spent[each]
+    })
+    and month.lines.size == bill_positions(grouping).size
+    and (every each, line in month.lines { line.category == bill_positions(grouping)[each] })
+    and every line in month.lines { adds_up(line, grouping.category_of, opening, month) }
+}
+
+// Each month starts where the one before it ended.
+pub spec fn is_run(
+  grouping: Grouping,
+  opening: [Money],
+  start: YearMonth,
+  months: [Month],
+) -> Bool {
+  every at, month in months {
+    follows_rules(grouping, if at == 0 { opening } else { months[at - 1].held }, start, at, month)
+  }
+}
+
+pub spec fn is_plan_for(migration: Migration, plan: Plan) -> Bool {
+  start = plan.months.first()?.month else return false
+  budget = migration.budget
+  plan_rules.is_start(start, budget.periods.last()?.month, budget.current_month)
+    and plan.opening
+      == (migration.history.months.last()?.old_month.closing else budget.opening).held
+    and is_run(migration.grouping, plan.opening, start, plan.months)
+}
 
 // A due month that's further than this from the plan's start is taken for a mistake.
 const max_months_overdue = 11
@@ -50,6 +110,10 @@ pub fn Refusal.message(self) -> Text {
 }
 
 fn first_month(budget: OldBudget) -> YearMonth {
+  claim if succeeds {
+    plan_rules.is_start(result, budget.periods.last()?.month, budget.current_month)
+  }
+
   last = budget.periods.last() else return (budget.current_month else fail Refusal.no_start)
   next = last.month.plus_months(1) else fail Refusal.past_last_month
   if budget.current_month is some(current) and current > next { current } else { next }
@@ -68,6 +132,10 @@ fn check_bills(envelopes: [Envelope], start: YearMonth) {
 // Counts this month and the one that the bill is next paid in, so it's 1 in a month when it's paid.
 // It's a count since the next payment may come after 9999-12.
 fn months_left(due: YearMonth, start: YearMonth, month: YearMonth) -> Int {
+  proved require start <= month
+  claim result == plan_rules.months_left(due, start, start.months_until(month))
+  claim (result == 1) == plan_rules.is_paid(due, start, start.months_until(month))
+
   wait = month.months_until(due)
   if wait >= 0 { return wait + 1 }
   if month == start { 1 } else { wait.floor_mod(12) + 1 }
@@ -77,23 +145,36 @@ data Step { extra: Money, share: Money, spent: Money }
 
 // One month of an envelope that begins it with `held`.
 fn step(envelope: Envelope, held: Money, start: YearMonth, month: YearMonth) -> Step {
+  proved require start <= month
+  claim result.extra == plan_rules.extra(envelope, held)
+  claim result.share == plan_rules.share(envelope, held, start, start.months_until(month))
+  claim result.spent == plan_rules.payment(envelope, start, start.months_until(month))
+
   extra: Money = if envelope.kind == :yearly_bill and held < 0 { -held } else { 0 }
   (some(cost), some(due)) = (envelope.cost, envelope.due)
     else return Step { extra, share: 0, spent: 0 }
 
   left = months_left(due, start, month)
   lacking = max(Money(cost) - (held + extra), 0)
-  share = Money.units(lacking.units.ceil_div(left))
-  Step { extra, share, spent: if left == 1 { cost } else { 0 } }
+  spent: Money = if left == 1 { cost } else { 0 }
+  Step { extra, share: Money.units(lacking.units.ceil_div(left)), spent }
 }
 
 fn bill_categories(grouping: Grouping) -> List<Size> {
-  List
-    .filled_by(grouping.categories.size, at => Size(at))
-    .filter(at => grouping.categories[at].kind == :yearly_bill)
+  claim result == bill_positions(grouping)
+
+  var positions = List<Size>()
+  for at, category in grouping.categories {
+    if category.kind == :yearly_bill { positions.push(at) }
+  }
+
+  positions
 }
 
 fn plan_month(grouping: Grouping, opening: [Money], start: YearMonth, month: YearMonth) -> Month {
+  proved require start <= month and opening.size == grouping.envelopes.size
+  claim follows_rules(grouping, opening, start, start.months_until(month), result)
+
   steps =
     List.filled_by(opening.size, at => step(grouping.envelopes[at], opening[at], start, month))
   extras = steps.map(each => each.extra)
@@ -116,13 +197,22 @@ fn plan_month(grouping: Grouping, opening: [Money], start: YearMonth, month: Yea
 }
 
 pub fn make(migration: Migration, length: Length) -> Plan {
+  claim if succeeds {
+    result.months.size == length and is_plan_for(migration, result)
+  }
+
   start = first_month(migration.budget)
   last = start.plus_months(length - 1) else fail Refusal.past_last_month
   check_bills(migration.budget.envelopes, start)
 
   closing = migration.history.months.last()?.old_month.closing else migration.budget.opening
+  dates = start.through(last)
+  prove dates.size == start.months_until(last) + 1 == length
+  prove every at, month in dates { start.months_until(month) == at }
   var months = List<Month>()
-  for month in start.through(last) {
+  for at, month in dates {
+    invariant months.size == at and is_run(migration.grouping, closing.held, start, months)
+
     opening = months.last()?.held else closing.held
     months.push(plan_month(migration.grouping, opening, start, month))
   }

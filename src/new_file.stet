@@ -13,7 +13,7 @@ import ./old_budget
 import ./old_history
 import ./promises
 
-part proofs/new_file
+part proofs/new_file, proofs/saved_plan
 
 pub data Category {
   name: Text,
@@ -129,6 +129,8 @@ fn purchase_entry(migration: Migration, purchase: old_budget.Purchase) -> Purcha
 }
 
 fn planned_month_entry(migration: Migration, month: bill_plan.Month) -> PlannedMonth {
+  claim shows_planned(result, migration, month)
+
   lines = month.lines.map(line => PlannedLine {
     category: migration.names[line.category],
     allocation: line.allocation,
@@ -147,6 +149,8 @@ fn planned_month_entry(migration: Migration, month: bill_plan.Month) -> PlannedM
 }
 
 fn plan_entry(migration: Migration, plan: bill_plan.Plan) -> Plan {
+  claim shows_plan(result, migration, plan)
+
   var bills = List<Bill>()
   for at, envelope in migration.budget.envelopes {
     (some(cost), some(due)) = (envelope.cost, envelope.due) else continue
@@ -178,6 +182,10 @@ pub fn convert(
   claim if succeeds { promises.leaves_open_months_alone(file, result) }
   claim if succeeds { promises.points_out_short_bills(file, result) }
   claim if succeeds { promises.explains_changes(result) }
+  claim if succeeds { result.plan?.months.size == plan_length }
+  claim if succeeds { promises.follows_plan_rules(file, result) }
+  claim if succeeds { promises.bills_are_ready(file, result) }
+  claim if succeeds { promises.plan_plays_in_new_app(result) }
 
   claim if succeeds {
     every month in result.months {
@@ -216,7 +224,22 @@ pub fn convert(
     month_plays(file, source, saved, at)
   }
 
+  if plan is some(made) {
+    proof plan_is_right(file, source, made, saved)
+  }
+
   saved
+}
+
+// A plan changes nothing in the history, and adds no purchase to it.
+pub proof fn plan_leaves_history_alone(file: OldFile, limit: Int, length: bill_plan.Length) {
+  claim if convert(file, limit, length) succeeds and convert(file, limit) succeeds {
+    planned = convert(file, limit, length)
+    unplanned = convert(file, limit)
+    planned.categories == unplanned.categories
+      and planned.months == unplanned.months
+      and planned.purchases == unplanned.purchases
+  }
 }
 
 pub fn NewFile.encode(self) -> Text {

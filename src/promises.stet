@@ -2,9 +2,10 @@
 // These definitions go by what's written in the two files, and call none of the program's code.
 import time { YearMonth }
 import ./ledger { Money }
-import ./new_file { Category, Month, NewFile, Purchase }
+import ./new_file { Category, Month, NewFile, PlannedLine, PlannedMonth, Purchase }
 import ./old_file { Envelope, OldFile, all_differ, same_name }
 import ./old_history
+import ./plan_rules
 
 pub spec fn lists(category: Category, envelope: Str) -> Bool {
   any member in category.old_envelopes { same_name(member, envelope) }
@@ -231,4 +232,89 @@ pub spec fn explains_changes(saved: NewFile) -> Bool {
         and if is_combined or line.allocation != line.old_allocation { line.explanation.size > 0 }
     }
   }
+}
+
+pub spec fn bill_positions(saved: NewFile) -> [Int] {
+  range_list(0, saved.categories.size).filter(at => saved.categories[at].kind == :yearly_bill)
+}
+
+// A planned line has what its category's bills get, pay and keep, `at` months into the plan.
+pub spec fn plans_category(
+  envelopes: [Envelope],
+  opening: [Money],
+  start: YearMonth,
+  at: Int,
+  category: Category,
+  line: PlannedLine,
+) -> Bool {
+  began = plan_rules.all_held(envelopes, opening, start, at)
+  line.category == category.name
+    and line.allocation
+      == part_for(category, envelopes, plan_rules.all_shares(envelopes, began, start, at))
+        + part_for(category, envelopes, plan_rules.all_extras(envelopes, began))
+        + min(part_for(category, envelopes, began), 0)
+    and line.spent == part_for(category, envelopes, plan_rules.all_payments(envelopes, start, at))
+    and line.balance
+      == part_for(category, envelopes, plan_rules.all_held(envelopes, opening, start, at + 1))
+}
+
+pub spec fn plans_month(
+  file: OldFile,
+  saved: NewFile,
+  start: YearMonth,
+  at: Int,
+  month: PlannedMonth,
+) -> Bool {
+  opening = old_history.held_after(file, months_of(saved))
+  positions = bill_positions(saved)
+  start.months_until(month.month) == at
+    and month.lines.size == positions.size
+    and every each, line in month.lines {
+      saved.categories.get(positions[each]) is some(category)
+        and plans_category(file.envelopes, opening, start, at, category, line)
+    }
+}
+
+// The plan starts when it should, and each month has a line for each category of yearly bills.
+pub spec fn follows_plan_rules(file: OldFile, saved: NewFile) -> Bool {
+  plan = saved.plan else return true
+  start = plan.months.first()?.month else return false
+  plan_rules.is_start(start, months_of(saved).last(), file.current_month)
+    and every at, month in plan.months { plans_month(file, saved, start, at, month) }
+}
+
+// `follows_plan_rules` says that a category holds just its bills' own money, and pays just their
+// costs. So this says that each of them is paid in full, and by itself.
+pub spec fn bills_are_ready(file: OldFile, saved: NewFile) -> Bool {
+  plan = saved.plan else return true
+  start = plan.months.first()?.month else return false
+  opening = old_history.held_after(file, months_of(saved))
+  opening.size == file.envelopes.size and every at in 0..plan.months.size {
+    every each, bill in file.envelopes {
+      if bill.kind == :yearly_bill { plan_rules.pays_its_way(bill, opening[each], start, at) }
+    }
+  }
+}
+
+pub spec fn plays_planned_month(saved: NewFile, months: [PlannedMonth], at: Int) -> Bool {
+  month = months.get(at) else return false
+  every each, line in month.lines {
+    before = if at == 0 {
+      balance_before(saved, saved.months.size, bill_positions(saved).get(each) else -1)
+    } else {
+      months[at - 1].lines.get(each)?.balance
+    }
+
+    before is some(held)
+      and line.balance == max(held, 0) + line.allocation - line.spent
+      and line.allocation >= 0
+      and line.balance >= 0
+  }
+}
+
+// The harm to rule out, whatever the plan's rules are: entering it in the new app after the history
+// takes money back, overspends a category, or gives other balances than those that are saved.
+pub spec fn plan_plays_in_new_app(saved: NewFile) -> Bool {
+  plan = saved.plan else return true
+  every at in 0..plan.months.size { plays_planned_month(saved, plan.months, at) }
 }

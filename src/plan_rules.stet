@@ -1,0 +1,90 @@
+// What a plan means for one envelope, worked out slowly. Only claims use this, so it mustn't share
+// any code with the modules that it judges. `at` counts months from the plan's start, which is 0.
+import time { YearMonth }
+import ./ledger { Money }
+import ./old_file { Envelope }
+
+// A bill is paid in its due month, or at once if that has passed, and every 12 months from its due.
+pub spec fn is_paid(due: YearMonth, start: YearMonth, at: Int) -> Bool {
+  wait = start.months_until(due)
+  at == max(wait, 0) or (at > wait and (at - wait) % 12 == 0)
+}
+
+// The months left run from this one to the next in which the bill is paid, and include both.
+pub spec fn months_left(due: YearMonth, start: YearMonth, at: Int) -> Int {
+  claim result >= 1
+  claim if at >= 0 { is_paid(due, start, at + result - 1) }
+  claim if at >= 0 {
+    every sooner in at..at + result - 1 { not is_paid(due, start, sooner) }
+  }
+
+  wait = start.months_until(due)
+  if at <= max(wait, 0) { max(wait, 0) - at + 1 } else { 12 - (at - wait - 1) % 12 }
+}
+
+pub spec fn extra(bill: Envelope, held: Money) -> Money {
+  if bill.kind == :yearly_bill { max(-held, 0) } else { 0 }
+}
+
+// `held` is what the bill began the month with, before any extra.
+pub spec fn share(bill: Envelope, held: Money, start: YearMonth, at: Int) -> Money {
+  (some(cost), some(due)) = (bill.cost, bill.due) else return 0
+  lacking = cost.units - max(held.units, 0)
+  if lacking > 0 { Money.units(lacking.ceil_div(months_left(due, start, at))) } else { 0 }
+}
+
+pub spec fn payment(bill: Envelope, start: YearMonth, at: Int) -> Money {
+  (some(cost), some(due)) = (bill.cost, bill.due) else return 0
+  if is_paid(due, start, at) { Money(cost) } else { 0 }
+}
+
+// What the bill has of its own as this month begins, if it began the plan with `opening`.
+pub spec fn held_before(bill: Envelope, opening: Money, start: YearMonth, at: Int) -> Money {
+  if at <= 0 { return opening }
+  held = held_before(bill, opening, start, at - 1)
+  held + extra(bill, held) + share(bill, held, start, at - 1) - payment(bill, start, at - 1)
+}
+
+// The harm to rule out, whatever the shares are: a bill's own money doesn't cover its payment, or
+// some of that money goes to anything else.
+pub spec fn pays_its_way(bill: Envelope, opening: Money, start: YearMonth, at: Int) -> Bool {
+  left_over = held_before(bill, opening, start, at + 1)
+  left_over >= 0 and left_over + payment(bill, start, at) >= held_before(bill, opening, start, at)
+}
+
+pub proof fn bill_is_ready(bill: Envelope, opening: Money, start: YearMonth, at: Int) {
+  require bill.kind == :yearly_bill, at >= 0
+  claim pays_its_way(bill, opening, start, at)
+}
+
+// Each of these has an amount for each envelope, in their order.
+pub spec fn all_held(
+  envelopes: [Envelope],
+  opening: [Money],
+  start: YearMonth,
+  at: Int,
+) -> [Money] {
+  range_list(0, min(envelopes.size, opening.size))
+    .map(each => held_before(envelopes[each], opening[each], start, at))
+}
+
+pub spec fn all_extras(envelopes: [Envelope], held: [Money]) -> [Money] {
+  range_list(0, min(envelopes.size, held.size)).map(each => extra(envelopes[each], held[each]))
+}
+
+pub spec fn all_shares(envelopes: [Envelope], held: [Money], start: YearMonth, at: Int) -> [Money] {
+  range_list(0, min(envelopes.size, held.size))
+    .map(each => share(envelopes[each], held[each], start, at))
+}
+
+pub spec fn all_payments(envelopes: [Envelope], start: YearMonth, at: Int) -> [Money] {
+  envelopes.map(envelope => payment(envelope, start, at))
+}
+
+// The plan starts in the month after the history's last, or in the current one if that's later.
+pub spec fn is_start(start: YearMonth, last: YearMonth?, current: YearMonth?) -> Bool {
+  follows_history = last is some(month) and month.months_until(start) == 1
+  (follows_history or current == start)
+    and (if last is some(month) { month < start })
+    and if current is some(month) { month <= start }
+}

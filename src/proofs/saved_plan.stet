@@ -1,0 +1,219 @@
+// The plan goes month by month and by positions, and its promises bill by bill and by names. These
+// lemmas join the two.
+part of new_file
+
+import ../plan_rules
+
+// A saved month has the figures of the one that was planned.
+spec fn shows_planned(entry: PlannedMonth, moved: Migration, month: bill_plan.Month) -> Bool {
+  entry.month == month.month
+    and entry.lines.size == month.lines.size
+    and every at, line in entry.lines {
+      planned = month.lines[at]
+      moved.names.get(planned.category) == line.category
+        and (line.allocation, line.spent, line.balance)
+          == (planned.allocation, planned.spent, planned.balance)
+    }
+}
+
+spec fn shows_plan(entry: Plan, moved: Migration, plan: bill_plan.Plan) -> Bool {
+  entry.months.size == plan.months.size
+    and every at, month in entry.months { shows_planned(month, moved, plan.months[at]) }
+}
+
+spec fn held_before(plan: bill_plan.Plan, at: Int) -> [Money] {
+  plan.months.get(at - 1)?.held else plan.opening
+}
+
+proof fn bills_agree(moved: Migration, plan: bill_plan.Plan, start: time.YearMonth, at: Int) {
+  require bill_plan.is_run(moved.grouping, plan.opening, start, plan.months)
+  require plan.opening.size == moved.budget.envelopes.size, 0 <= at <= plan.months.size
+  claim held_before(plan, at)
+    == plan_rules.all_held(moved.budget.envelopes, plan.opening, start, at)
+  decreases at
+
+  if at > 0 {
+    bills_agree(moved, plan, start, at - 1)
+    prove bill_plan.follows_rules(
+      moved.grouping,
+      held_before(plan, at - 1),
+      start,
+      at - 1,
+      plan.months[at - 1],
+    )
+  }
+}
+
+proof fn positions_agree(moved: Migration, saved: NewFile) {
+  require describes_all(saved.categories, moved)
+  claim promises.bill_positions(saved) == bill_plan.bill_positions(moved.grouping)
+}
+
+proof fn plan_opens_right(file: OldFile, moved: Migration, plan: bill_plan.Plan, saved: NewFile) {
+  require old_budget.is_read_from(file, moved.budget), shows_all(saved.months, moved)
+  require every at in 0..saved.months.size { migration.replays_month(file, moved, at) }
+  require plan.opening
+    == (moved.history.months.last()?.old_month.closing else moved.budget.opening).held
+  claim plan.opening == old_history.held_after(file, promises.months_of(saved))
+  claim plan.opening.size == file.envelopes.size
+  claim promises.months_of(saved).last() == moved.budget.periods.last()?.month
+
+  months = promises.months_of(saved)
+  if months.size > 0 {
+    prove months == moved.history.months.map(each => each.month)[..months.size]
+  }
+}
+
+proof fn planned_month_is_right(
+  file: OldFile,
+  moved: Migration,
+  plan: bill_plan.Plan,
+  saved: NewFile,
+  start: time.YearMonth,
+  at: Int,
+  entry: PlannedMonth,
+) {
+  require file.envelopes == moved.budget.envelopes, describes_all(saved.categories, moved)
+  require plan.opening == old_history.held_after(file, promises.months_of(saved))
+  require plan.opening.size == file.envelopes.size
+  require bill_plan.is_run(moved.grouping, plan.opening, start, plan.months)
+  require 0 <= at < plan.months.size, shows_planned(entry, moved, plan.months[at])
+  claim promises.plans_month(file, saved, start, at, entry)
+
+  month = plan.months[at]
+  positions_agree(moved, saved)
+  bills_agree(moved, plan, start, at)
+  bills_agree(moved, plan, start, at + 1)
+  prove bill_plan.follows_rules(moved.grouping, held_before(plan, at), start, at, month)
+  prove every each, line in month.lines {
+    line.category < saved.categories.size
+      and promises.plans_category(
+        file.envelopes,
+        plan.opening,
+        start,
+        at,
+        saved.categories[line.category],
+        entry.lines[each],
+      )
+  } by {
+    category = saved.categories[line.category]
+    part_is_share(category, moved, line.category, held_before(plan, at))
+    part_is_share(category, moved, line.category, month.extras)
+    part_is_share(category, moved, line.category, month.shares)
+    part_is_share(category, moved, line.category, month.spent)
+    part_is_share(category, moved, line.category, month.held)
+  }
+}
+
+// A category's shortfall is never more than its bills' extras, so what's left to allocate isn't
+// negative.
+proof fn line_plays(
+  groups: grouping.Grouping,
+  opening: [Money],
+  start: time.YearMonth,
+  at: Int,
+  month: bill_plan.Month,
+  line: bill_plan.Line,
+) {
+  require bill_plan.follows_rules(groups, opening, start, at, month), at >= 0
+  require bill_plan.adds_up(line, groups.category_of, opening, month)
+  require groups.categories.get(line.category)?.kind == :yearly_bill
+  claim line.balance
+    == max(grouping.share(groups.category_of, opening, line.category), 0)
+      + line.allocation
+      - line.spent
+  claim line.allocation >= 0 and line.balance >= 0
+
+  homes = groups.category_of
+  prove every each, home in homes {
+    if home == line.category {
+      month.shares[each] >= 0
+        and month.extras[each] == max(-opening[each], 0)
+        and month.held[each] >= 0
+    }
+  }
+
+  prove grouping.share(homes, month.shares, line.category) >= 0
+  prove grouping.share(homes, month.extras, line.category) >= 0
+  prove grouping.share(homes, month.extras, line.category)
+      + grouping.share(homes, opening, line.category)
+    >= 0
+  prove grouping.share(homes, month.held, line.category)
+    == grouping.share(homes, opening, line.category)
+      + grouping.share(homes, month.extras, line.category)
+      + grouping.share(homes, month.shares, line.category)
+      - grouping.share(homes, month.spent, line.category)
+}
+
+proof fn history_ends_with(moved: Migration, saved: NewFile, opening: [Money]) {
+  require describes_all(saved.categories, moved), shows_all(saved.months, moved)
+  require opening == (moved.history.months.last()?.old_month.closing else moved.budget.opening).held
+  claim every category in 0..saved.categories.size {
+    promises.balance_before(saved, saved.months.size, category)
+      == grouping.share(moved.grouping.category_of, opening, category)
+  }
+}
+
+proof fn planned_month_plays(
+  moved: Migration,
+  plan: bill_plan.Plan,
+  saved: NewFile,
+  entry: Plan,
+  at: Int,
+) {
+  require describes_all(saved.categories, moved), shows_all(saved.months, moved)
+  require bill_plan.is_plan_for(moved, plan),
+    shows_plan(entry, moved, plan),
+    0 <= at < plan.months.size
+  claim promises.plays_planned_month(saved, entry.months, at)
+
+  start = plan.months[0].month
+  month = plan.months[at]
+  opening = held_before(plan, at)
+  positions_agree(moved, saved)
+  history_ends_with(moved, saved, plan.opening)
+  prove bill_plan.follows_rules(moved.grouping, opening, start, at, month)
+  prove every line in month.lines {
+    line.balance
+        == max(grouping.share(moved.grouping.category_of, opening, line.category), 0)
+          + line.allocation
+          - line.spent
+      and line.allocation >= 0
+      and line.balance >= 0
+  } by {
+    line_plays(moved.grouping, opening, start, at, month, line)
+  }
+}
+
+proof fn plan_is_right(file: OldFile, moved: Migration, plan: bill_plan.Plan, saved: NewFile) {
+  require old_budget.is_read_from(file, moved.budget), describes_all(saved.categories, moved)
+  require shows_all(saved.months, moved), bill_plan.is_plan_for(moved, plan)
+  require every at in 0..saved.months.size { migration.replays_month(file, moved, at) }
+  require saved.plan is some(shown) and shows_plan(shown, moved, plan)
+  claim promises.follows_plan_rules(file, saved)
+  claim promises.bills_are_ready(file, saved)
+  claim promises.plan_plays_in_new_app(saved)
+
+  entry = saved.plan else return
+  start = plan.months[0].month
+  plan_opens_right(file, moved, plan, saved)
+  prove every at, month in entry.months { promises.plans_month(file, saved, start, at, month) } by {
+    planned_month_is_right(file, moved, plan, saved, start, at, month)
+  }
+
+  prove every at in 0..plan.months.size {
+    promises.plays_planned_month(saved, entry.months, at)
+  } by {
+    planned_month_plays(moved, plan, saved, entry, at)
+  }
+
+  prove every at in 0..plan.months.size {
+    every each, bill in file.envelopes {
+      if bill.kind == :yearly_bill { plan_rules.pays_its_way(bill, plan.opening[each], start, at) }
+    }
+  } by {
+    if bill.kind == :yearly_bill {
+      plan_rules.bill_is_ready(bill, plan.opening[each], start, at)
+    }
+  }
+}
