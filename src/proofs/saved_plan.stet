@@ -32,16 +32,7 @@ proof fn bills_agree(moved: Migration, plan: bill_plan.Plan, start: time.YearMon
     == plan_rules.all_held(moved.budget.envelopes, plan.opening, start, at)
   decreases at
 
-  if at > 0 {
-    bills_agree(moved, plan, start, at - 1)
-    prove bill_plan.follows_rules(
-      moved.grouping,
-      held_before(plan, at - 1),
-      start,
-      at - 1,
-      plan.months[at - 1],
-    )
-  }
+  if at > 0 { bills_agree(moved, plan, start, at - 1) }
 }
 
 proof fn positions_agree(moved: Migration, saved: NewFile) {
@@ -207,6 +198,7 @@ proof fn plan_is_right(file: OldFile, moved: Migration, plan: bill_plan.Plan, sa
     planned_month_plays(moved, plan, saved, entry, at)
   }
 
+  // A bill is ready by the rules alone, whatever it began with and whichever category it's in.
   prove every at in 0..plan.months.size {
     every each, bill in file.envelopes {
       if bill.kind == :yearly_bill { plan_rules.pays_its_way(bill, plan.opening[each], start, at) }
