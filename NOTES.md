@@ -21,11 +21,12 @@
 8. No spill moves money in a month that isn't over.
 9. We're never told simply to move a yearly bill's money into another kind of envelope.
 10. A bill that ends below zero, and so uses another bill's money, is always pointed out.
-    Overspending that spilled from one bill into another needs no notice, since the plan makes it up.
+    Overspending that spilled from one bill into another needs no notice, since the plan makes it
+    up.
 11. If we follow the plan in the new app, each bill has its whole cost when it's paid, without using
     any other bill's money.
-12. A plan changes none of the history's categories, months or purchases, and a planned payment never
-    becomes a purchase.
+12. A plan changes none of the history's categories, months or purchases, and a planned payment
+    never becomes a purchase.
 13. Every planned allocation is zero or more, and its explanation adds up.
 
 ## Other rules
@@ -46,10 +47,11 @@
 - The notices come in this order: money that left a bill, overspent categories, bills that use
   another's money, bills that a plan saves nothing for (both in the envelopes' order), ended spills,
   and a last month that was taken as over.
-- With a plan, the notice for an overspent category of yearly bills says that the plan allows for it.
+- With a plan, the notice for an overspent category of yearly bills says that the plan allows for
+  it.
 - A `cost` or a `due` that's `null` counts as left out, like an envelope's `category`.
-- How far a `due` is from the plan's start is only checked with `--plan`. If several are too far, the
-  first such bill is named.
+- How far a `due` is from the plan's start is only checked with `--plan`. If several are too far,
+  the first such bill is named.
 - A budget that can't be grouped exits with 1, even if its plan would be refused too.
 - If `current_month` leaves months between the history and the plan, nothing is allocated or paid in
   them.
@@ -68,6 +70,7 @@
 - When envelopes tie for least used, the ones that are listed first are combined.
 - A combined category is called "A + B + C", or "A + 3 more" if it has over three envelopes. If that
   name is taken, it gets a number, as in "A + B (2)".
-- `--out` replaces an existing file, unless it's the old budget. It's saved before the report prints.
+- `--out` replaces an existing file, unless it's the old budget. It's saved before the report
+  prints.
 - The old budget isn't safe from another program that swaps files during a run. If `--out` becomes a
   link to it between the check and the save, it's written over.

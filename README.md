@@ -3,7 +3,8 @@
 Moves a household's envelope budget from an app that carried overspending forward and let envelopes
 spill into each other, to one that resets shortfalls and allows fewer categories. It replays both
 sets of rules, combines compatible envelopes, and rewrites each month's allocations so that every
-category ends the month with what its envelopes held before.
+category ends the month with what its envelopes held before. It can also plan what to allocate from
+then on, so that each yearly bill is ready when it's due.
 
     stet build
     tmp/main examples/pension.json --max-categories 5 --out tmp/new.json
@@ -25,7 +26,7 @@ It's a JSON file like [examples/pension.json](examples/pension.json). Only `enve
 
 | Field | What each entry has |
 |-|-|
-| `envelopes` | `name` and `kind` (`everyday`, `savings` or `yearly_bill`), and optionally an `opening` balance and a `category` |
+| `envelopes` | `name` and `kind` (`everyday`, `savings` or `yearly_bill`), and optionally an `opening` balance and a `category`. A yearly bill may have both a `cost`, above zero, and `due`, the month of its next unpaid bill |
 | `spills` | `from`, `into` and `what`. A `leftover` spill passes on whatever is `above` an amount, or all of it. An `overspending` spill passes on the shortfall |
 | `income` | `date`, `amount`, and optionally `source` |
 | `allocations` | `month`, `envelope` and `amount`. Several in one month add up |
@@ -50,11 +51,37 @@ without their signs.
 
 When yearly bills share a category, its balance can hide that one of them is short. So a notice
 points out each bill that ends below zero while another in its category ends above zero. A bill
-whose overspending has spilled into another isn't below zero, so it gets no such notice.
+whose overspending has spilled into another isn't below zero, so it gets no such notice. If that
+left the other bill short of its `cost`, a plan makes it up.
 
 To choose for yourself, give envelopes a `category`. Those with the same one are combined under that
 name, along with an envelope that has that name and no `category`. Nothing else is added to it, so
 to keep an envelope by itself, give it its own name as its `category`.
+
+## Planning for yearly bills
+Give each bill its `cost` and its `due` month, and `--plan N` adds a plan of 1 to 120 months to
+[the report](examples/plans/shared-category.txt) and to the new budget.
+
+    tmp/main examples/plans/shared-category.json --max-categories 1 --plan 3
+
+It starts in the month after the history's last, or in `current_month` if that's later or there's no
+history. Each bill starts with what its own envelope ended with, and no spills run. Each month:
+
+1. A bill below zero, with or without a cost, gets enough extra to reach zero.
+2. A bill with a cost gets its share: what it still lacks, divided by the months left, rounded up to
+   the cent. The months left include this one and the one it's paid in.
+3. A bill that's due pays its cost, keeps any surplus, and is next due 12 months after its `due`.
+   One that was due before the start is paid in the first month.
+
+A category's allocation is its bills' shares and extras, less any shortfall that the new app has
+reset. A notice names each bill that has no cost, since the plan saves nothing for it.
+
+The plan doesn't check that your income covers it. It also takes a bill's money to stay where it is,
+so if a notice says to move an ended spill's money from one bill to another yourself, don't do that
+while you follow a plan.
+
+It's refused, with exit code 2, if there's no month to start in, it would pass 9999-12, no bill has
+a cost, or a `due` is more than 11 months before its start or more than 24 after it.
 
 ## The new budget
 | Field | What it has |
@@ -63,12 +90,19 @@ to keep an envelope by itself, give it its own name as its `category`.
 | `categories` | Each one's `name`, `kind`, `old_envelopes`, `opening` balance and `explanation` |
 | `months` | Each `month`'s `income`, closing `unassigned` money, `total` and `old_total`, and its `lines`: a `category` with its `old_allocation`, new `allocation`, `spent`, `balance` and `explanation` |
 | `purchases` | The same purchases in the same order, each with its new `category` and its `old_envelope` |
+| `plan` | Only with `--plan`: its `bills` and `months`, as below |
 | `notices` | What to watch for from now on, such as a spill that no longer happens. An envelope that was combined or renamed is given with its new category |
 
+| Field of `plan` | What it has |
+|-|-|
+| `bills` | Each bill that has a cost: its `name`, `due` and `cost`, and what it `held` when the history ended |
+| `months` | Each `month`'s `total_allocation`, `total_spent` and `total_balance`, and its `lines`: each `category` of yearly bills with its `allocation`, `spent`, `balance` and `explanation` |
+
 ## What's proved, and what's tested
-The proofs start from the old budget's entries as they were parsed, and end at the JSON that's handed
-to the one save. [src/promises.stet](src/promises.stet) has the rules about the two files, and
-[src/old_history.stet](src/old_history.stet) the old app's rules that they're judged by.
+The proofs start from the old budget's entries as they were parsed, and end at the JSON that's
+handed to the one save. [src/promises.stet](src/promises.stet) has the rules about the two files.
+They're judged by the old app's rules in [src/old_history.stet](src/old_history.stet), and the
+plan's in [src/plan_rules.stet](src/plan_rules.stet).
 
 Proved, for every budget that the program converts:
 - Each saved month has the same total in both apps, to the cent, and only that month's income and
@@ -88,11 +122,18 @@ Proved, for every budget that the program converts:
   notice that warns of this is only tested.
 - A category that you chose has that name, and just the envelopes that asked for it. There are no
   more categories than the limit.
-- An allocation that changed, or whose category combines envelopes, is saved with an explanation.
-  What the sentences say, and that their figures add up, is only tested.
+- In the history, an allocation that changed, or whose category combines envelopes, is saved with an
+  explanation. What the sentences say, and that their figures add up, is only tested.
 - A yearly bill that ends below zero, while another in its category ends above zero, is named in a
   saved notice which says that it's using another bill's money. The amount and the category in that
   notice, and that no other envelope gets one, are only tested.
+- A plan is saved just when it's asked for, with that many months in a row from the right start. In
+  each, every category of yearly bills has the allocation, spending and balance that the three steps
+  above give its bills.
+- Entering the plan in the new app after the history gives its saved balances, and no planned
+  allocation or balance is below zero. Each bill pays its whole cost out of its own part of that
+  balance, and nothing else is taken from that part.
+- The history's categories, months and purchases are the same with a plan as without one.
 - The saved JSON reads back as that budget. It's the only write, and goes to `--out` after a check
   that this isn't the old budget. Another program could still swap the files after that check.
 
@@ -100,10 +141,11 @@ The proofs say nothing about a run that's refused or panics. They rely on Stet's
 names count as the same, and on the reading of both apps' rules that NOTES.md gives.
 
 Only tested, mostly on generated budgets against separate models:
-- Parsing the old file, which budgets are refused, and that one which can fit does.
+- Parsing the old file, which budgets and plans are refused, and that one which can fit does.
 - Which envelopes are combined to fit the limit, that no more are than it needs, and the names that
   are made up for them.
 - The words and figures in the explanations and the notices, and which categories a notice leads to.
+- The plan's list of bills, its monthly totals, and that its explanations are there and add up.
 - That no notice simply says to move a yearly bill's money into another kind of envelope.
 - The printed report, which is read back and compared with the saved budget, signs included.
 - The exit codes, and, in a simulation, that a crash leaves no half-written file.
