@@ -1,11 +1,14 @@
 # Notes
 
 ## Open questions about the spec
-1. **With a plan, should the advice for an ended spill between two bills change?** If Car's leftover
-   used to spill into Tax, and they're now in different categories, its notice still says to move
-   that money yourself. The plan runs no spills, so doing that as well would leave Car short. The
-   plan's ticket lists the notices that change, and this isn't one, so we left it. It could say to
-   move only what the bill won't need. README.md warns of this.
+1. **What should happen to a bill that's paid in a skipped month, with no earlier month to save in?**
+   Say that the plan starts in December, with `--skip 12`, and Car is due then but lacks 300.00. The
+   ticket says that its share is 0.00, and that its payment can't change, so Car would be paid with
+   money that it doesn't have. That breaks rule 11, so we kept the rule: Car gets the 300.00 as its
+   share, though the month is skipped. The same goes for a bill that's overdue when such a plan
+   starts, and for one that's 11 months overdue, if its second payment, a month after its first,
+   falls in the skipped month. Would you rather have such a plan refused, or a notice about it? And
+   should that second payment be saved for in the first month?
 
 ## Rules that must always hold
 1. In every month, our envelopes plus our unassigned money come to the same total in both apps, to
@@ -28,6 +31,7 @@
 12. A plan changes none of the history's categories, months or purchases, and a planned payment
     never becomes a purchase.
 13. Every planned allocation is zero or more, and its explanation adds up.
+14. Skipping a month changes no payment's month or amount, and nothing in the history.
 
 ## Other rules
 - The history covers every month from the earliest entry's to the latest's, including empty ones.
@@ -43,6 +47,8 @@
 - The notice for an ended spill says to move that money by hand. But for a leftover spill from a
   yearly bill into another kind, or an overspending spill from another kind into a bill, it says to
   move only what the bill won't need, whether or not the spill ever moved money.
+- With a plan, if an ended spill's money would come out of a bill that has a cost, its notice says
+  instead to leave that money where it is, whatever the other envelope's kind.
 - With no months, the notices about overspending go by the opening balances.
 - The notices come in this order: money that left a bill, overspent categories, bills that use
   another's money, bills that a plan saves nothing for (both in the envelopes' order), ended spills,
@@ -55,6 +61,8 @@
 - A budget that can't be grouped exits with 1, even if its plan would be refused too.
 - If `current_month` leaves months between the history and the plan, nothing is allocated or paid in
   them.
+- In the month that `--skip` names, each bill's share is 0.00, unless it's paid then and still lacks
+  something (question 1). No skipped month counts among the months left, even after the plan's end.
 - The new app takes a shortfall from unassigned money at the start of the next month.
 - The new app accepts a negative allocation.
 - A negative opening balance is a shortfall, which the new app resets in the first month.
