@@ -76,9 +76,8 @@ history. Each bill starts with what its own envelope ended with, and no spills r
 A category's allocation is its bills' shares and extras, less any shortfall that the new app has
 reset. A notice names each bill that has no cost, since the plan saves nothing for it.
 
-The plan doesn't check that your income covers it. It also takes a bill's money to stay where it is,
-so if a notice says to move an ended spill's money from one bill to another yourself, don't do that
-while you follow a plan.
+The plan doesn't check that your income covers it. If an ended spill would take money out of a bill
+that has a cost, [its notice](examples/plans/ended-spills.txt) says to leave that money where it is.
 
 It's refused, with exit code 2, if there's no month to start in, it would pass 9999-12, no bill has
 a cost, or a `due` is more than 11 months before its start or more than 24 after it.
@@ -146,7 +145,8 @@ Only tested, mostly on generated budgets against separate models:
   are made up for them.
 - The words and figures in the explanations and the notices, and which categories a notice leads to.
 - The plan's list of bills, its monthly totals, and that its explanations are there and add up.
-- That no notice simply says to move a yearly bill's money into another kind of envelope.
+- That no notice simply says to move a yearly bill's money into another kind of envelope, or,
+  with a plan, to move any out of a bill that has a cost.
 - The printed report, which is read back and compared with the saved budget, signs included.
 - The exit codes, and, in a simulation, that a crash leaves no half-written file.
 

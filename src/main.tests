@@ -165,11 +165,20 @@ test "each example of a plan prints its report" with scenarios {
     ("due-now", "-n 3 --plan 2"),
     ("late-start", "-n 1 --plan 2"),
     ("no-plan", "-n 2"),
+    ("ended-spills", "-n 4 --plan 1"),
   )
   with_tool(() => {
     write_file("bills.json", plan_example("{name}.json"))
     expect run_command("bills.json {options}")
       == CommandResult { stdout: plan_example("{name}.txt") }
+  })
+}
+
+test "without a plan, a bill's cost doesn't change the advice for an ended spill" with scenarios {
+  with_tool(() => {
+    write_file("bills.json", plan_example("ended-spills.json"))
+    expect run_command("bills.json -n 4")
+      == CommandResult { stdout: plan_example("ended-spills-no-plan.txt") }
   })
 }
 

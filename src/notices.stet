@@ -113,20 +113,22 @@ fn unplanned_bills(migration: Migration) -> List<Text> {
   notices
 }
 
-fn advice_for(migration: Migration, spill: old_rules.Spill) -> Text {
+fn advice_for(migration: Migration, spill: old_rules.Spill, has_plan: Bool) -> Text {
   (giver, receiver) = match spill.what {
     :leftover(_) => (spill.from, spill.into)
     :overspending => (spill.into, spill.from)
   }
 
-  if drains_bill(migration, giver, receiver) {
+  if has_plan and migration.budget.envelopes[giver].cost is not none {
+    "The plan counts on that money, so leave it where it is."
+  } else if drains_bill(migration, giver, receiver) {
     "That money is for a yearly bill, so move only what the bill won't need."
   } else {
     "From now on, move that money yourself."
   }
 }
 
-fn ended_spills(migration: Migration) -> List<Text> {
+fn ended_spills(migration: Migration, has_plan: Bool) -> List<Text> {
   category_of = migration.grouping.category_of
   migration.budget.spills.filter_map(spill => {
     if category_of[spill.from] == category_of[spill.into] { return none }
@@ -137,7 +139,7 @@ fn ended_spills(migration: Migration) -> List<Text> {
     }
 
     "{what} in {place(migration, spill.from)} will no longer spill into "
-      + "{place(migration, spill.into)}. {advice_for(migration, spill)}"
+      + "{place(migration, spill.into)}. {advice_for(migration, spill, has_plan)}"
   })
 }
 
@@ -163,6 +165,6 @@ pub fn list(migration: Migration, has_plan: Bool = false) -> List<Text> {
     + coming_resets(migration, has_plan)
     + hidden_shortfalls(migration)
     + (if has_plan { unplanned_bills(migration) } else { [] })
-    + ended_spills(migration)
+    + ended_spills(migration, has_plan)
     + month_taken_as_over(migration)
 }

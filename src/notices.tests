@@ -2,7 +2,7 @@ import time { YearMonth }
 import ./ledger { Money }
 import ./new_file
 import ./old_file { Allocation, Envelope, OldFile, Spill, Spilled }
-import ./samples { Limit, Sample }
+import ./samples { Limit, PlanSample, Sample }
 
 // The notices for one quiet month, which Food opens with `food` and Tax with 100.
 fn notices_for(food: Money, spills: [Spill]) -> List<Text> {
@@ -228,5 +228,27 @@ test "no notice simply says to move a bill's money to another kind" (sample: Sam
       ". That money is for a yearly bill, so move only what the bill won't need."
     )
     expect drains_bill != notice.ends_with(". From now on, move that money yourself.")
+  }
+}
+
+test "with a plan, money is to be left alone just if it's in a bill that has a cost" (
+  sample: PlanSample,
+  limit: Limit,
+) {
+  // The tests of new_file check which plans are refused.
+  saved = new_file.convert(sample.file(), limit, 1) catch _ { return }
+  plan = saved.plan else panic("a plan was asked for")
+  unplanned = new_file.convert(sample.file(), limit)
+  were = unplanned.notices.filter(notice => notice.contains(" will no longer spill "))
+  are = saved.notices.filter(notice => notice.contains(" will no longer spill "))
+  expect are.size == were.size
+  for at, was in were {
+    source = places_in(was)[if was.starts_with("Overspending in ") { 1 } else { 0 }]
+    if plan.bills.any(bill => bill.name == source.cut_text(" (now in the category ").0) {
+      expect are[at]
+        == "{was.cut_text(". ").0}. The plan counts on that money, so leave it where it is."
+    } else {
+      expect are[at] == was
+    }
   }
 }

@@ -38,5 +38,5 @@ Total         130.84   0.00   180.84
 
 Before you carry on
 ===================
-- Anything above 900.00 in Tax will no longer spill into Holiday. That money is
-  for a yearly bill, so move only what the bill won't need.
+- Anything above 900.00 in Tax will no longer spill into Holiday. The plan
+  counts on that money, so leave it where it is.
