@@ -23,8 +23,9 @@ pub data Month {
   lines: List<Line>,  // one for each category of yearly bills
 }
 
-// `opening` is what each envelope ended the history with.
-pub data Plan { opening: List<Money>, months: List<Month> }
+// `opening` is what each envelope ended the history with, and `skip` is the month of the year in
+// which nothing is put aside.
+pub data Plan { opening: List<Money>, skip: time.Month?, months: List<Month> }
 
 pub spec fn bill_positions(grouping: Grouping) -> [Int] {
   range_list(0, grouping.categories.size).filter(at => grouping.categories[at].kind == :yearly_bill)
@@ -46,6 +47,7 @@ pub spec fn adds_up(line: Line, homes: [Size], opening: [Money], month: Month) -
 pub spec fn follows_rules(
   grouping: Grouping,
   opening: [Money],
+  skip: time.Month?,
   start: YearMonth,
   at: Int,
   month: Month,
@@ -54,7 +56,7 @@ pub spec fn follows_rules(
     and opening.size == grouping.envelopes.size
     and month.held.size == opening.size
     and month.extras == plan_rules.all_extras(grouping.envelopes, opening)
-    and month.shares == plan_rules.all_shares(grouping.envelopes, opening, start, at)
+    and month.shares == plan_rules.all_shares(grouping.envelopes, opening, skip, start, at)
     and month.spent == plan_rules.all_payments(grouping.envelopes, start, at)
     and (every each, held in month.held {
       held == opening[each] + month.extras[each] + month.shares[each] - month.spent[each]
@@ -68,11 +70,19 @@ pub spec fn follows_rules(
 pub spec fn is_run(
   grouping: Grouping,
   opening: [Money],
+  skip: time.Month?,
   start: YearMonth,
   months: [Month],
 ) -> Bool {
   every at, month in months {
-    follows_rules(grouping, if at == 0 { opening } else { months[at - 1].held }, start, at, month)
+    follows_rules(
+      grouping,
+      if at == 0 { opening } else { months[at - 1].held },
+      skip,
+      start,
+      at,
+      month,
+    )
   }
 }
 
@@ -82,7 +92,7 @@ pub spec fn is_plan_for(migration: Migration, plan: Plan) -> Bool {
   plan_rules.is_start(start, budget.periods.last()?.month, budget.current_month)
     and plan.opening
       == (migration.history.months.last()?.old_month.closing else budget.opening).held
-    and is_run(migration.grouping, plan.opening, start, plan.months)
+    and is_run(migration.grouping, plan.opening, plan.skip, start, plan.months)
 }
 
 // A due month that's further than this from the plan's start is taken for a mistake.
@@ -141,13 +151,26 @@ fn months_left(due: YearMonth, start: YearMonth, month: YearMonth) -> Int {
   if month == start { 1 } else { wait.floor_mod(12) + 1 }
 }
 
+// How many of the `count` months from this one on aren't skipped.
+fn saving_months(skip: time.Month?, month: YearMonth, count: Int) -> Int {
+  skipped = skip else return count
+  wait = (skipped - month.month).floor_mod(12)
+  count - (count - wait).ceil_div(12)
+}
+
 data Step { extra: Money, share: Money, spent: Money }
 
 // One month of an envelope that begins it with `held`.
-fn step(envelope: Envelope, held: Money, start: YearMonth, month: YearMonth) -> Step {
+fn step(
+  envelope: Envelope,
+  held: Money,
+  skip: time.Month?,
+  start: YearMonth,
+  month: YearMonth,
+) -> Step {
   proved require start <= month
   claim result.extra == plan_rules.extra(envelope, held)
-  claim result.share == plan_rules.share(envelope, held, start, start.months_until(month))
+  claim result.share == plan_rules.share(envelope, held, skip, start, start.months_until(month))
   claim result.spent == plan_rules.payment(envelope, start, start.months_until(month))
 
   extra: Money = if envelope.kind == :yearly_bill and held < 0 { -held } else { 0 }
@@ -156,8 +179,12 @@ fn step(envelope: Envelope, held: Money, start: YearMonth, month: YearMonth) -> 
 
   left = months_left(due, start, month)
   lacking = max(Money(cost) - (held + extra), 0)
-  spent: Money = if left == 1 { cost } else { 0 }
-  Step { extra, share: Money.units(lacking.units.ceil_div(left)), spent }
+
+  // A bill can't be paid short, so it gets all that it still lacks, even in a skipped month.
+  if left == 1 { return Step { extra, share: lacking, spent: cost } }
+  if skip == month.month { return Step { extra, share: 0, spent: 0 } }
+  share = Money.units(lacking.units.ceil_div(saving_months(skip, month, left)))
+  Step { extra, share, spent: 0 }
 }
 
 fn bill_categories(grouping: Grouping) -> List<Size> {
@@ -171,12 +198,20 @@ fn bill_categories(grouping: Grouping) -> List<Size> {
   positions
 }
 
-fn plan_month(grouping: Grouping, opening: [Money], start: YearMonth, month: YearMonth) -> Month {
+fn plan_month(
+  grouping: Grouping,
+  opening: [Money],
+  skip: time.Month?,
+  start: YearMonth,
+  month: YearMonth,
+) -> Month {
   proved require start <= month and opening.size == grouping.envelopes.size
-  claim follows_rules(grouping, opening, start, start.months_until(month), result)
+  claim follows_rules(grouping, opening, skip, start, start.months_until(month), result)
 
-  steps =
-    List.filled_by(opening.size, at => step(grouping.envelopes[at], opening[at], start, month))
+  steps = List.filled_by(
+    opening.size,
+    at => step(grouping.envelopes[at], opening[at], skip, start, month),
+  )
   extras = steps.map(each => each.extra)
   shares = steps.map(each => each.share)
   spent = steps.map(each => each.spent)
@@ -196,9 +231,9 @@ fn plan_month(grouping: Grouping, opening: [Money], start: YearMonth, month: Yea
   Month { month, extras, shares, spent, held, lines }
 }
 
-pub fn make(migration: Migration, length: Length) -> Plan {
+pub fn make(migration: Migration, length: Length, skip: time.Month? = none) -> Plan {
   claim if succeeds {
-    result.months.size == length and is_plan_for(migration, result)
+    result.months.size == length and result.skip == skip and is_plan_for(migration, result)
   }
 
   start = first_month(migration.budget)
@@ -211,11 +246,11 @@ pub fn make(migration: Migration, length: Length) -> Plan {
   prove every at, month in dates { start.months_until(month) == at }
   var months = List<Month>()
   for at, month in dates {
-    invariant months.size == at and is_run(migration.grouping, closing.held, start, months)
+    invariant months.size == at and is_run(migration.grouping, closing.held, skip, start, months)
 
     opening = months.last()?.held else closing.held
-    months.push(plan_month(migration.grouping, opening, start, month))
+    months.push(plan_month(migration.grouping, opening, skip, start, month))
   }
 
-  Plan { opening: closing.held, months }
+  Plan { opening: closing.held, skip, months }
 }

@@ -16,8 +16,8 @@ fn budget(envelope: Envelope, last: Str? = none, current: Str? = none) -> Migrat
   migration.migrate(file, 1)
 }
 
-fn from_april(envelope: Envelope, length: Length) -> Plan {
-  make(budget(envelope, last: "2026-03"), length)
+fn from_april(envelope: Envelope, length: Length, skip: time.Month? = none) -> Plan {
+  make(budget(envelope, last: "2026-03"), length, skip)
 }
 
 fn Plan.dates(self) -> List<Text> { @months.map(month => "{month.month}") }
@@ -83,4 +83,43 @@ test "a plan may reach 9999-12, and save for a bill beyond it, but can't pass it
   expect make(budget(bill, last: "9999-10"), 2).shares() == [1200, 100]
   expect make(budget(bill, last: "9999-10"), 3) fails :past_last_month
   expect make(budget(bill, last: "9999-12"), 1) fails :past_last_month
+}
+
+test "a skipped month has no share, and the other months make up for it" {
+  expect from_april(tax(300, 600, "2026-07"), 4, skip: 5).shares() == [100, 0, 100, 100]
+  expect from_april(tax(300, 600, "2026-07"), 4, skip: 4).shares() == [0, 100, 100, 100]
+  expect from_april(tax(300, 600, "2026-07"), 4, skip: 8).shares() == [75, 75, 75, 75]
+}
+
+test "no skipped month counts among those left, even after the plan's end" {
+  bill = tax(0, 5060, "2028-04")
+  expect from_april(bill, 1, skip: each(5, 12, 3)).shares() == [220]
+  expect from_april(bill, 2, skip: 4).shares() == [0, 230]
+  expect make(budget(tax(0, 1100, "9999-11"), last: "9999-10"), 2, skip: 1).shares() == [1100, 100]
+}
+
+test "a bill that's due in a skipped month is ready the month before, and paid on time" {
+  plan = from_april(tax(0, 1100, "2026-06"), 15, skip: 6)
+  expect plan.shares() == [Money(550), 550, 0] + List.filled(11, Money(100)) + [0]
+  expect plan.paid_in() == ["2026-06", "2027-06"]
+}
+
+test "an overspent bill gets its extra even in a skipped month" {
+  plan = from_april(tax(-200, 600, "2026-05"), 2, skip: 4)
+  expect plan.months.map(month => month.extras[0]) == [200, 0]
+  expect plan.shares() == [0, 600]
+}
+
+test "a bill that's paid in a skipped first month gets just what it lacks" {
+  (opening, share, left_over): (Money, Money, Money) =
+    each((250, 650, 0), (-50, 900, 0), (900, 0, 0), (950, 0, 50))
+  plan = from_april(tax(opening, 900, each("2026-04", "2026-01")), 1, skip: 4)
+  expect plan.shares() == [share] and plan.paid_in() == ["2026-04"]
+  expect plan.months[0].held == [left_over]
+}
+
+test "so does one that's paid in the first month, and again in a skipped second" {
+  plan = from_april(tax(1000, 900, "2025-05"), 2, skip: 5)
+  expect plan.shares() == [0, 800] and plan.paid_in() == ["2026-04", "2026-05"]
+  expect plan.months[1].held == [0]
 }

@@ -67,7 +67,7 @@ pub data PlannedMonth {
   total_balance: Money,
 }
 
-pub data Plan { bills: List<Bill>, months: List<PlannedMonth> }
+pub data Plan { skip: time.Month?, bills: List<Bill>, months: List<PlannedMonth> }
 
 pub data NewFile {
   opening_unassigned: Money,
@@ -157,13 +157,18 @@ fn plan_entry(migration: Migration, plan: bill_plan.Plan) -> Plan {
     bills.push(Bill { name: envelope.name, due, cost, held: plan.opening[at] })
   }
 
-  Plan { bills, months: plan.months.map(month => planned_month_entry(migration, month)) }
+  Plan {
+    skip: plan.skip,
+    bills,
+    months: plan.months.map(month => planned_month_entry(migration, month)),
+  }
 }
 
 pub fn convert(
   file: OldFile,
   max_categories: Int,
   plan_length: bill_plan.Length? = none,
+  skip: time.Month? = none,
 ) -> NewFile {
   claim if succeeds { result.categories.size <= max_categories }
   claim if succeeds { promises.names_differ(result) }
@@ -183,6 +188,7 @@ pub fn convert(
   claim if succeeds { promises.points_out_short_bills(file, result) }
   claim if succeeds { promises.explains_changes(result) }
   claim if succeeds { result.plan?.months.size == plan_length }
+  claim if succeeds and plan_length is not none { result.plan?.skip == skip }
   claim if succeeds { promises.follows_plan_rules(file, result) }
   claim if succeeds { promises.bills_are_ready(file, result) }
   claim if succeeds { promises.plan_plays_in_new_app(result) }
@@ -199,7 +205,7 @@ pub fn convert(
   }
 
   moved = migration.migrate(file, max_categories)
-  plan = plan_length.map(length => bill_plan.make(moved, length))
+  plan = plan_length.map(length => bill_plan.make(moved, length, skip))
   spec source = moved
   saved = NewFile {
     opening_unassigned: moved.history.new_opening.unassigned,

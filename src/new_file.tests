@@ -424,12 +424,24 @@ data Saver {
   spent: Int = 0,
 }
 
-fn Saver.play(edit self, month: Int) {
+fn Saver.play(edit self, month: Int, skip: Int?) {
   @extra = max(-@held, 0)
   @held += @extra
   due = @next_due else return
-  months_left = max(due, month) - month + 1
-  @share = if @held >= @cost { 0 } else { (@cost - @held + months_left - 1) / months_left }
+  var months_left = List<Int>()
+  for later in month..=max(due, month) {
+    if skip != (later - 1) % 12 + 1 { months_left.push(later) }
+  }
+
+  // With no month left to save in, the bill still has to be ready.
+  if months_left.is_empty() { months_left.push(month) }
+  lacking = max(@cost - @held, 0)
+  @share = if months_left.has(month) {
+    (lacking + months_left.size - 1) / months_left.size
+  } else {
+    0
+  }
+
   @held += @share
   @spent = 0
   if due <= month {
@@ -480,7 +492,7 @@ fn check_planned_line(edit new_app: App, line: PlannedLine, bills: [Saver]) {
   expect line.explanation == planned_sentences(bills, reset)
 }
 
-fn check_plan(file: OldFile, saved: NewFile, start: Int, length: Int) {
+fn check_plan(file: OldFile, saved: NewFile, start: Int, length: Int, skip: Int?) {
   var old_app = open_old_app(file), new_app = open_new_app(saved)
   for month in saved.months {
     _ = play_old_month(edit old_app, file, month.month)
@@ -498,13 +510,13 @@ fn check_plan(file: OldFile, saved: NewFile, start: Int, length: Int) {
   expect plan.bills.map(
     bill => (bill.name, month_number(bill.due), bill.cost.units, bill.held.units)
   ) == savers.filter_map(bill => (bill.name, try bill.next_due, bill.cost, bill.held))
-  expect plan.months.size == length
+  expect plan.months.size == length and plan.skip == skip
 
   categories = saved.categories.filter(category => category.kind == :yearly_bill)
   for elapsed, month in plan.months {
     expect month_number(month.month) == start + elapsed
     expect month.lines.map(line => line.category) == categories.map(category => category.name)
-    for edit saver in savers { saver.play(start + elapsed) }
+    for edit saver in savers { saver.play(start + elapsed, skip) }
     for at, line in month.lines {
       check_planned_line(
         edit new_app,
@@ -524,16 +536,34 @@ test "the saved plan, followed in a model of the new app, matches a model of eac
   unplanned = convert(file, limit) catch _ { return }
   expect unplanned.plan is none
 
+  skip = each(none, sample.skip)
   after_history = unplanned.months.map(month => month_number(month.month) + 1)
   starts = after_history + [file.current_month].filter_map(month => month.map(month_number))
   waits = file.envelopes.filter_map(bill => month_number(try bill.due) - (try starts.max()))
   if waits.is_empty() or not waits.all(wait => -11 <= wait <= 24) {
-    expect convert(file, limit, sample.length) fails Refusal(_)
+    expect convert(file, limit, sample.length, skip) fails Refusal(_)
     return
   }
 
-  saved = json.decode_strict<NewFile>(convert(file, limit, sample.length).encode())
+  saved = json.decode_strict<NewFile>(convert(file, limit, sample.length, skip).encode())
   expect NewFile { ..saved, plan: none, notices: unplanned.notices } == unplanned
   check_months(file, saved)
-  check_plan(file, saved, starts.max() else panic("a bill has a wait"), sample.length)
+  check_plan(file, saved, starts.max() else panic("a bill has a wait"), sample.length, skip)
+}
+
+fn payments(saved: NewFile) -> List<(time.YearMonth, List<Money>)> {
+  plan = saved.plan else panic("a plan was asked for")
+  plan.months.map(month => (month.month, month.lines.map(line => line.spent)))
+}
+
+test "skipping a month changes no payment, and nothing outside the plan" (
+  sample: PlanSample,
+  limit: Limit,
+  skip: time.Month,
+) {
+  // The test above checks which plans are refused.
+  plain = convert(sample.file(), limit, sample.length) catch _ { return }
+  skipping = convert(sample.file(), limit, sample.length, skip)
+  expect payments(skipping) == payments(plain)
+  expect NewFile { ..skipping, plan: plain.plan } == plain
 }

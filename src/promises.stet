@@ -242,25 +242,27 @@ pub spec fn bill_positions(saved: NewFile) -> [Int] {
 pub spec fn plans_category(
   envelopes: [Envelope],
   opening: [Money],
+  skip: time.Month?,
   start: YearMonth,
   at: Int,
   category: Category,
   line: PlannedLine,
 ) -> Bool {
-  began = plan_rules.all_held(envelopes, opening, start, at)
+  began = plan_rules.all_held(envelopes, opening, skip, start, at)
   line.category == category.name
     and line.allocation
-      == part_for(category, envelopes, plan_rules.all_shares(envelopes, began, start, at))
+      == part_for(category, envelopes, plan_rules.all_shares(envelopes, began, skip, start, at))
         + part_for(category, envelopes, plan_rules.all_extras(envelopes, began))
         + min(part_for(category, envelopes, began), 0)
     and line.spent == part_for(category, envelopes, plan_rules.all_payments(envelopes, start, at))
     and line.balance
-      == part_for(category, envelopes, plan_rules.all_held(envelopes, opening, start, at + 1))
+      == part_for(category, envelopes, plan_rules.all_held(envelopes, opening, skip, start, at + 1))
 }
 
 pub spec fn plans_month(
   file: OldFile,
   saved: NewFile,
+  skip: time.Month?,
   start: YearMonth,
   at: Int,
   month: PlannedMonth,
@@ -271,7 +273,7 @@ pub spec fn plans_month(
     and month.lines.size == positions.size
     and every each, line in month.lines {
       saved.categories.get(positions[each]) is some(category)
-        and plans_category(file.envelopes, opening, start, at, category, line)
+        and plans_category(file.envelopes, opening, skip, start, at, category, line)
     }
 }
 
@@ -280,7 +282,7 @@ pub spec fn follows_plan_rules(file: OldFile, saved: NewFile) -> Bool {
   plan = saved.plan else return true
   start = plan.months.first()?.month else return false
   plan_rules.is_start(start, months_of(saved).last(), file.current_month)
-    and every at, month in plan.months { plans_month(file, saved, start, at, month) }
+    and every at, month in plan.months { plans_month(file, saved, plan.skip, start, at, month) }
 }
 
 // `follows_plan_rules` says that a category holds just its bills' own money, and pays just their
@@ -291,7 +293,9 @@ pub spec fn bills_are_ready(file: OldFile, saved: NewFile) -> Bool {
   opening = old_history.held_after(file, months_of(saved))
   opening.size == file.envelopes.size and every at in 0..plan.months.size {
     every each, bill in file.envelopes {
-      if bill.kind == :yearly_bill { plan_rules.pays_its_way(bill, opening[each], start, at) }
+      if bill.kind == :yearly_bill {
+        plan_rules.pays_its_way(bill, opening[each], plan.skip, start, at)
+      }
     }
   }
 }

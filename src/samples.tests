@@ -102,7 +102,12 @@ pub type Price = Int where 1 <= it <= 900
 pub type DueMonth = Int where -9 <= it <= 25
 
 // A budget that's mostly yearly bills, and a plan for it.
-pub data PlanSample { sample: Sample, bills: [(Price, DueMonth)?; 5], length: bill_plan.Length }
+pub data PlanSample {
+  sample: Sample,
+  bills: [(Price, DueMonth)?; 5],
+  length: bill_plan.Length,
+  skip: time.Month?,
+}
 
 pub fn PlanSample.file(self) -> OldFile {
   var file = @sample.file()

@@ -17,7 +17,8 @@ spec fn shows_planned(entry: PlannedMonth, moved: Migration, month: bill_plan.Mo
 }
 
 spec fn shows_plan(entry: Plan, moved: Migration, plan: bill_plan.Plan) -> Bool {
-  entry.months.size == plan.months.size
+  entry.skip == plan.skip
+    and entry.months.size == plan.months.size
     and every at, month in entry.months { shows_planned(month, moved, plan.months[at]) }
 }
 
@@ -26,10 +27,10 @@ spec fn held_before(plan: bill_plan.Plan, at: Int) -> [Money] {
 }
 
 proof fn bills_agree(moved: Migration, plan: bill_plan.Plan, start: time.YearMonth, at: Int) {
-  require bill_plan.is_run(moved.grouping, plan.opening, start, plan.months)
+  require bill_plan.is_run(moved.grouping, plan.opening, plan.skip, start, plan.months)
   require plan.opening.size == moved.budget.envelopes.size, 0 <= at <= plan.months.size
   claim held_before(plan, at)
-    == plan_rules.all_held(moved.budget.envelopes, plan.opening, start, at)
+    == plan_rules.all_held(moved.budget.envelopes, plan.opening, plan.skip, start, at)
   decreases at
 
   if at > 0 { bills_agree(moved, plan, start, at - 1) }
@@ -67,20 +68,21 @@ proof fn planned_month_is_right(
   require file.envelopes == moved.budget.envelopes, describes_all(saved.categories, moved)
   require plan.opening == old_history.held_after(file, promises.months_of(saved))
   require plan.opening.size == file.envelopes.size
-  require bill_plan.is_run(moved.grouping, plan.opening, start, plan.months)
+  require bill_plan.is_run(moved.grouping, plan.opening, plan.skip, start, plan.months)
   require 0 <= at < plan.months.size, shows_planned(entry, moved, plan.months[at])
-  claim promises.plans_month(file, saved, start, at, entry)
+  claim promises.plans_month(file, saved, plan.skip, start, at, entry)
 
   month = plan.months[at]
   positions_agree(moved, saved)
   bills_agree(moved, plan, start, at)
   bills_agree(moved, plan, start, at + 1)
-  prove bill_plan.follows_rules(moved.grouping, held_before(plan, at), start, at, month)
+  prove bill_plan.follows_rules(moved.grouping, held_before(plan, at), plan.skip, start, at, month)
   prove every each, line in month.lines {
     line.category < saved.categories.size
       and promises.plans_category(
         file.envelopes,
         plan.opening,
+        plan.skip,
         start,
         at,
         saved.categories[line.category],
@@ -101,12 +103,13 @@ proof fn planned_month_is_right(
 proof fn line_plays(
   groups: grouping.Grouping,
   opening: [Money],
+  skip: time.Month?,
   start: time.YearMonth,
   at: Int,
   month: bill_plan.Month,
   line: bill_plan.Line,
 ) {
-  require bill_plan.follows_rules(groups, opening, start, at, month), at >= 0
+  require bill_plan.follows_rules(groups, opening, skip, start, at, month), at >= 0
   require bill_plan.adds_up(line, groups.category_of, opening, month)
   require groups.categories.get(line.category)?.kind == :yearly_bill
   claim line.balance
@@ -163,7 +166,7 @@ proof fn planned_month_plays(
   opening = held_before(plan, at)
   positions_agree(moved, saved)
   history_ends_with(moved, saved, plan.opening)
-  prove bill_plan.follows_rules(moved.grouping, opening, start, at, month)
+  prove bill_plan.follows_rules(moved.grouping, opening, plan.skip, start, at, month)
   prove every line in month.lines {
     line.balance
         == max(grouping.share(moved.grouping.category_of, opening, line.category), 0)
@@ -172,7 +175,7 @@ proof fn planned_month_plays(
       and line.allocation >= 0
       and line.balance >= 0
   } by {
-    line_plays(moved.grouping, opening, start, at, month, line)
+    line_plays(moved.grouping, opening, plan.skip, start, at, month, line)
   }
 }
 
@@ -188,7 +191,9 @@ proof fn plan_is_right(file: OldFile, moved: Migration, plan: bill_plan.Plan, sa
   entry = saved.plan else return
   start = plan.months[0].month
   plan_opens_right(file, moved, plan, saved)
-  prove every at, month in entry.months { promises.plans_month(file, saved, start, at, month) } by {
+  prove every at, month in entry.months {
+    promises.plans_month(file, saved, plan.skip, start, at, month)
+  } by {
     planned_month_is_right(file, moved, plan, saved, start, at, month)
   }
 
@@ -201,11 +206,13 @@ proof fn plan_is_right(file: OldFile, moved: Migration, plan: bill_plan.Plan, sa
   // A bill is ready by the rules alone, whatever it began with and whichever category it's in.
   prove every at in 0..plan.months.size {
     every each, bill in file.envelopes {
-      if bill.kind == :yearly_bill { plan_rules.pays_its_way(bill, plan.opening[each], start, at) }
+      if bill.kind == :yearly_bill {
+        plan_rules.pays_its_way(bill, plan.opening[each], plan.skip, start, at)
+      }
     }
   } by {
     if bill.kind == :yearly_bill {
-      plan_rules.bill_is_ready(bill, plan.opening[each], start, at)
+      plan_rules.bill_is_ready(bill, plan.opening[each], plan.skip, start, at)
     }
   }
 }
