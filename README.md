@@ -76,11 +76,23 @@ history. Each bill starts with what its own envelope ended with, and no spills r
 A category's allocation is its bills' shares and extras, less any shortfall that the new app has
 reset. A notice names each bill that has no cost, since the plan saves nothing for it.
 
+To put nothing aside in one month of every year, add `--skip M`, where M is from 1 to 12. In
+[that month](examples/plans/skip-december.txt) each share is 0.00, and it never counts among the
+months left, even after the plan's end. It still counts toward the plan's length, and its extras,
+resets and payments are as usual.
+
+    tmp/main examples/plans/skip-december.json --max-categories 1 --plan 5 --skip 12
+
+But a bill is never paid short. If it's paid in a skipped month with no earlier month to save in, it
+gets what it lacks as its share. That can only be in the plan's first month, or in its second for a
+bill that was 11 months overdue.
+
 The plan doesn't check that your income covers it. If an ended spill would take money out of a bill
 that has a cost, [its notice](examples/plans/ended-spills.txt) says to leave that money where it is.
 
 It's refused, with exit code 2, if there's no month to start in, it would pass 9999-12, no bill has
-a cost, or a `due` is more than 11 months before its start or more than 24 after it.
+a cost, or a `due` is more than 11 months before its start or more than 24 after it. So is `--skip`
+without `--plan`.
 
 ## The new budget
 | Field | What it has |
@@ -89,11 +101,12 @@ a cost, or a `due` is more than 11 months before its start or more than 24 after
 | `categories` | Each one's `name`, `kind`, `old_envelopes`, `opening` balance and `explanation` |
 | `months` | Each `month`'s `income`, closing `unassigned` money, `total` and `old_total`, and its `lines`: a `category` with its `old_allocation`, new `allocation`, `spent`, `balance` and `explanation` |
 | `purchases` | The same purchases in the same order, each with its new `category` and its `old_envelope` |
-| `plan` | Only with `--plan`: its `bills` and `months`, as below |
+| `plan` | Only with `--plan`: its `skip`, `bills` and `months`, as below |
 | `notices` | What to watch for from now on, such as a spill that no longer happens. An envelope that was combined or renamed is given with its new category |
 
 | Field of `plan` | What it has |
 |-|-|
+| `skip` | Only with `--skip`: the month of the year that's skipped |
 | `bills` | Each bill that has a cost: its `name`, `due` and `cost`, and what it `held` when the history ended |
 | `months` | Each `month`'s `total_allocation`, `total_spent` and `total_balance`, and its `lines`: each `category` of yearly bills with its `allocation`, `spent`, `balance` and `explanation` |
 

@@ -3,6 +3,7 @@ import cli
 import io
 import json
 import system
+import time
 import ./bill_plan { Refusal }
 import ./grouping { MixedKinds }
 import ./new_file
@@ -21,7 +22,8 @@ data Options {
   max_categories: CategoryLimit,  // how many categories the new app allows
   out: cli.File?,                 // where to save the new budget; without it, nothing is saved
   plan: bill_plan.Length?,        // also plan this many months of saving for the yearly bills
-}
+  skip: time.Month?,              // put nothing aside in this month of each planned year
+} where skip is none or plan is not none, "--skip needs --plan"
 
 type CategoryLimit = Int where it >= 1, "must be at least 1"
 
@@ -29,7 +31,8 @@ Options is cli.Cli {
   old_budget as "OLD_BUDGET",
   max_categories as "-n --max-categories N",
   out as "-o --out FILE",
-  plan as "--plan N"
+  plan as "--plan N",
+  skip as "--skip M"
 }
 
 table Trouble  | exit_code: u8 {
@@ -46,12 +49,13 @@ fn convert(
   source: [u8],
   max_categories: Int,
   plan_length: bill_plan.Length? = none,
+  skip: time.Month? = none,
 ) -> new_file.NewFile {
   claim if succeeds {
-    new_file.convert(old_file.parse(source), max_categories, plan_length) == result
+    new_file.convert(old_file.parse(source), max_categories, plan_length, skip) == result
   }
 
-  new_file.convert(old_file.parse(source), max_categories, plan_length) catch e {
+  new_file.convert(old_file.parse(source), max_categories, plan_length, skip) catch e {
     fail match e {
       json.Error(error) => failure(:bad_input, "the old budget can't be read: {error}")
       Flaw(flaw) => failure(:bad_input, flaw.message())
@@ -86,14 +90,15 @@ fn save(out: Path, old_budget: Path, contents: Str) {
 
 fn run(options: Options) {
   // What's saved is the conversion of the file that was named, and it goes where it was asked to.
-  claim before convert(source, limit, plan_length) {
+  claim before convert(source, limit, plan_length, skip) {
     limit == options.max_categories
       and plan_length == options.plan
+      and skip == options.skip
       and any io.read(_, _) returned bytes { bytes == source }
   }
 
   claim before save(_, _, contents) {
-    any convert(_, _, _) returned new_budget {
+    any convert(_, _, _, _) returned new_budget {
       any new_file.NewFile.encode(encoded) returned text {
         encoded == new_budget and text == contents
       }
@@ -108,7 +113,7 @@ fn run(options: Options) {
   claim if succeeds and options.out is not none { save returned _ }
 
   source = io.read(options.old_budget.path()) catch e { fail failure(:bad_input, "{e}") }
-  new_budget = convert(source, options.max_categories, options.plan)
+  new_budget = convert(source, options.max_categories, options.plan, options.skip)
   if options.out is some(out) {
     save(out.path(), options.old_budget.path(), new_budget.encode())
   }

@@ -166,6 +166,10 @@ test "each example of a plan prints its report" with scenarios {
     ("late-start", "-n 1 --plan 2"),
     ("no-plan", "-n 2"),
     ("ended-spills", "-n 4 --plan 1"),
+    ("skip-december", "-n 1 --plan 5 --skip 12"),
+    ("skip-due-month", "-n 1 --plan 4 --skip 12"),
+    ("skip-first-month", "-n 2 --plan 3 --skip 7"),
+    ("skip-after-the-end", "-n 2 --plan 1 --skip 12"),
   )
   with_tool(() => {
     write_file("bills.json", plan_example("{name}.json"))
@@ -238,6 +242,34 @@ test "a plan has 1 to 120 months" with scenarios {
       refused = run_command("bill.json -n 1 --plan {length}")
       expect refused.exit_code == 2 and refused.stdout == ""
     }
+  })
+}
+
+test "the month that a plan skips is saved with it" with scenarios {
+  skip = each(1, 12)
+  with_tool(() => {
+    write_file("bill.json", one_bill)
+    expect run_command("bill.json -n 1 --plan 1 --skip {skip} -o new.json").exit_code == 0
+    expect json.parse(read_file("new.json") else "").at("plan").at("skip").json() == "{skip}"
+  })
+}
+
+test "--skip needs a plan and a month of the year, or nothing is printed or saved" with scenarios {
+  options = each(
+    "--skip 12",
+    "--plan 3 --skip 13",
+    "--plan 3 --skip 0",
+    "--plan 3 --skip -1",
+    "--plan 3 --skip 1.5",
+    "--plan 3 --skip december",
+    "--plan 3 --skip",
+  )
+  with_tool(() => {
+    write_file("bill.json", plan_example("skip-december.json"))
+    refused = run_command("bill.json -n 1 -o new.json {options}")
+    expect refused.exit_code == 2 and refused.stdout == ""
+    expect refused.stderr.lines()[0].contains("--skip")
+    expect read_file("new.json") is none
   })
 }
 

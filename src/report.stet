@@ -1,4 +1,5 @@
 // Lays out the new budget and its explanations for reading or printing.
+import time
 import unicode
 import unicode/wrapping
 import ./explain { amount }
@@ -61,7 +62,7 @@ fn bills_section(bills: [Bill]) -> Text {
   heading("The plan for yearly bills") + unicode.format_table(rows, [:left, :left, :right, :right])
 }
 
-fn planned_section(month: PlannedMonth) -> Text {
+fn planned_section(month: PlannedMonth, skip: time.Month?) -> Text {
   var rows: List<List<Text>> = [["Category", "Allocation", "Spent", "Balance"]]
   for line in month.lines {
     rows.push([line.category, amount(line.allocation), amount(line.spent), amount(line.balance)])
@@ -69,7 +70,8 @@ fn planned_section(month: PlannedMonth) -> Text {
 
   totals = [month.total_allocation, month.total_spent, month.total_balance]
   rows.push(["Total"] + totals.map(figure => amount(figure)))
-  heading("{month.month}, planned")
+  aside = if skip == month.month.month { " (skipped)" } else { "" }
+  heading("{month.month}, planned{aside}")
     + unicode.format_table(rows, [:left, :right, :right, :right])
     + month.lines.map(line => explanation(line.category, line.explanation)).join("")
 }
@@ -81,7 +83,7 @@ pub fn render(budget: NewFile) -> Text {
 
   if budget.plan is some(plan) {
     sections.push(bills_section(plan.bills))
-    for month in plan.months { sections.push(planned_section(month)) }
+    for month in plan.months { sections.push(planned_section(month, plan.skip)) }
   }
 
   if not budget.notices.is_empty() {

@@ -34,7 +34,10 @@ fn plan_contents(plan: new_file.Plan) -> List<Text> {
   }
 
   for month in plan.months {
-    lines.push("{month.month}, planned")
+    is_skipped = plan.skip is some(skip) and "{month.month}".ends_with("-{skip.zero_pad(2)}")
+    lines.push(
+      if is_skipped { "{month.month}, planned (skipped)" } else { "{month.month}, planned" }
+    )
     lines.push("Category Allocation Spent Balance")
     for line in month.lines {
       lines.push(
@@ -94,7 +97,10 @@ test "the report has every figure and sentence of the saved budget" (sample: Sam
 
 test "it has those of a plan too" (sample: PlanSample, limit: Limit) {
   // The tests of new_file check which plans are refused.
-  saved = new_file.convert(sample.file(), limit, sample.length) catch _ { return }
+  saved = new_file.convert(sample.file(), limit, sample.length, each(none, sample.skip)) catch _ {
+    return
+  }
+
   expect read_back(render(saved)) == contents(saved)
 }
 
