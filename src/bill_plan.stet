@@ -158,6 +158,15 @@ fn saving_months(skip: time.Month?, month: YearMonth, count: Int) -> Int {
   count - (count - wait).ceil_div(12)
 }
 
+proof fn saving_months_agree(skip: time.Month?, start: YearMonth, month: YearMonth, count: Int) {
+  require start <= month, count >= 0
+  claim saving_months(skip, month, count)
+    == plan_rules.saving_months(skip, start, start.months_until(month), count)
+  decreases count
+
+  if count > 0 { saving_months_agree(skip, start, month, count - 1) }
+}
+
 data Step { extra: Money, share: Money, spent: Money }
 
 // One month of an envelope that begins it with `held`.
@@ -183,6 +192,7 @@ fn step(
   // A bill can't be paid short, so it gets all that it still lacks, even in a skipped month.
   if left == 1 { return Step { extra, share: lacking, spent: cost } }
   if skip == month.month { return Step { extra, share: 0, spent: 0 } }
+  proof saving_months_agree(skip, start, month, left)
   share = Money.units(lacking.units.ceil_div(saving_months(skip, month, left)))
   Step { extra, share, spent: 0 }
 }

@@ -29,6 +29,9 @@ pub spec fn is_skipped(skip: time.Month?, start: YearMonth, at: Int) -> Bool {
 
 // How many of the `count` months from this one on aren't skipped.
 pub spec fn saving_months(skip: time.Month?, start: YearMonth, at: Int, count: Int) -> Int {
+  claim if count >= 1 and not is_skipped(skip, start, at) { result >= 1 }
+  claim if count >= 0 and skip is none { result == count }
+
   if count <= 0 { return 0 }
   saving_months(skip, start, at, count - 1)
     + if is_skipped(skip, start, at + count - 1) { 0 } else { 1 }
