@@ -141,11 +141,15 @@ Proved, for every budget that the program converts:
   notice, and that no other envelope gets one, are only tested.
 - A plan is saved just when it's asked for, with that many months in a row from the right start. In
   each, every category of yearly bills has the allocation, spending and balance that the three steps
-  above give its bills.
+  above give its bills, allowing for any skipped month. The month to skip is saved with it.
 - Entering the plan in the new app after the history gives its saved balances, and no planned
   allocation or balance is below zero. Each bill pays its whole cost out of its own part of that
-  balance, and nothing else is taken from that part.
-- The history's categories, months and purchases are the same with a plan as without one.
+  balance, and nothing else is taken from that part. That holds if a month is skipped, too.
+- In a skipped month, a bill gets nothing beyond its extra, unless it's paid then, and that's the
+  plan's first month or the second after a payment in the first. Then it gets just what it lacks.
+- Each category pays the same amounts in the same months, whether or not a month is skipped.
+- The history's categories, months and purchases are the same with a plan as without one, even if it
+  skips a month.
 - The saved JSON reads back as that budget. It's the only write, and goes to `--out` after a check
   that this isn't the old budget. Another program could still swap the files after that check.
 

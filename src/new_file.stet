@@ -191,6 +191,7 @@ pub fn convert(
   claim if succeeds and plan_length is not none { result.plan?.skip == skip }
   claim if succeeds { promises.follows_plan_rules(file, result) }
   claim if succeeds { promises.bills_are_ready(file, result) }
+  claim if succeeds { promises.skips_its_month(file, result) }
   claim if succeeds { promises.plan_plays_in_new_app(result) }
 
   claim if succeeds {
@@ -238,13 +239,32 @@ pub fn convert(
 }
 
 // A plan changes nothing in the history, and adds no purchase to it.
-pub proof fn plan_leaves_history_alone(file: OldFile, limit: Int, length: bill_plan.Length) {
-  claim if convert(file, limit, length) succeeds and convert(file, limit) succeeds {
-    planned = convert(file, limit, length)
+pub proof fn plan_leaves_history_alone(
+  file: OldFile,
+  limit: Int,
+  length: bill_plan.Length,
+  skip: time.Month?,
+) {
+  claim if convert(file, limit, length, skip) succeeds and convert(file, limit) succeeds {
+    planned = convert(file, limit, length, skip)
     unplanned = convert(file, limit)
     planned.categories == unplanned.categories
       and planned.months == unplanned.months
       and planned.purchases == unplanned.purchases
+  }
+}
+
+// Skipping a month changes no payment's month or amount.
+pub proof fn skip_leaves_payments_alone(
+  file: OldFile,
+  limit: Int,
+  length: bill_plan.Length,
+  skip: time.Month,
+) {
+  claim if convert(file, limit, length, skip) succeeds and convert(file, limit, length) succeeds {
+    convert(file, limit, length, skip).plan is some(skipping)
+      and convert(file, limit, length).plan is some(plain)
+      and promises.pay_the_same(skipping, plain)
   }
 }
 

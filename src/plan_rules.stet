@@ -103,6 +103,33 @@ pub proof fn bill_is_ready(
   claim pays_its_way(bill, opening, skip, start, at)
 }
 
+// The harm to rule out, whatever the shares are: money is put aside in a skipped month that isn't
+// needed at once, or that an earlier month could have saved. Extras don't count.
+pub spec fn respects_skip(
+  bill: Envelope,
+  opening: Money,
+  skip: time.Month?,
+  start: YearMonth,
+  at: Int,
+) -> Bool {
+  held = held_before(bill, opening, skip, start, at)
+  left_over = held_before(bill, opening, skip, start, at + 1)
+  if is_skipped(skip, start, at) and left_over + payment(bill, start, at) > max(held, 0) {
+    left_over == 0 and (at == 0 or (at == 1 and payment(bill, start, 0) > 0))
+  }
+}
+
+pub proof fn skip_is_respected(
+  bill: Envelope,
+  opening: Money,
+  skip: time.Month?,
+  start: YearMonth,
+  at: Int,
+) {
+  require at >= 0
+  claim respects_skip(bill, opening, skip, start, at)
+}
+
 // Each of these has an amount for each envelope, in their order.
 pub spec fn all_held(
   envelopes: [Envelope],

@@ -2,7 +2,7 @@
 // These definitions go by what's written in the two files, and call none of the program's code.
 import time { YearMonth }
 import ./ledger { Money }
-import ./new_file { Category, Month, NewFile, PlannedLine, PlannedMonth, Purchase }
+import ./new_file { Category, Month, NewFile, Plan, PlannedLine, PlannedMonth, Purchase }
 import ./old_file { Envelope, OldFile, all_differ, same_name }
 import ./old_history
 import ./plan_rules
@@ -297,6 +297,31 @@ pub spec fn bills_are_ready(file: OldFile, saved: NewFile) -> Bool {
         plan_rules.pays_its_way(bill, opening[each], plan.skip, start, at)
       }
     }
+  }
+}
+
+// A skipped month saves only for a payment that no earlier month of the plan could save for.
+pub spec fn skips_its_month(file: OldFile, saved: NewFile) -> Bool {
+  plan = saved.plan else return true
+  start = plan.months.first()?.month else return false
+  opening = old_history.held_after(file, months_of(saved))
+  opening.size == file.envelopes.size and every at, month in plan.months {
+    plan_rules.is_skipped(plan.skip, start, at) == (plan.skip == month.month.month)
+      and every each, bill in file.envelopes {
+        plan_rules.respects_skip(bill, opening[each], plan.skip, start, at)
+      }
+  }
+}
+
+// Both plans have the same months, and each category pays the same in each of them.
+pub spec fn pay_the_same(first: Plan, second: Plan) -> Bool {
+  first.months.size == second.months.size and every at, month in first.months {
+    other = second.months[at]
+    month.month == other.month
+      and month.lines.size == other.lines.size
+      and every each, line in month.lines {
+        (line.category, line.spent) == (other.lines[each].category, other.lines[each].spent)
+      }
   }
 }
 

@@ -186,6 +186,7 @@ proof fn plan_is_right(file: OldFile, moved: Migration, plan: bill_plan.Plan, sa
   require saved.plan is some(shown) and shows_plan(shown, moved, plan)
   claim promises.follows_plan_rules(file, saved)
   claim promises.bills_are_ready(file, saved)
+  claim promises.skips_its_month(file, saved)
   claim promises.plan_plays_in_new_app(saved)
 
   entry = saved.plan else return
@@ -214,5 +215,13 @@ proof fn plan_is_right(file: OldFile, moved: Migration, plan: bill_plan.Plan, sa
     if bill.kind == :yearly_bill {
       plan_rules.bill_is_ready(bill, plan.opening[each], plan.skip, start, at)
     }
+  }
+
+  prove every at in 0..plan.months.size {
+    every each, bill in file.envelopes {
+      plan_rules.respects_skip(bill, plan.opening[each], plan.skip, start, at)
+    }
+  } by {
+    plan_rules.skip_is_respected(bill, plan.opening[each], plan.skip, start, at)
   }
 }
