@@ -51,13 +51,15 @@ expect_months 120000
 grep -qF 'Food ends 1,000,000,000,000,000.00 overspent' report.txt
 
 # Fails unless the plan has 120 months, with nothing below zero, and its last has these totals.
+# A second argument says how many of its months are skipped.
 expect_plan() {
-  awk -v expected="$1" '
+  awk -v expected="$1" -v expected_skips="${2:-0}" '
     /, planned$/ { months++ }
+    /, planned \(skipped\)$/ { months++; skips++ }
     /^Before you carry on/ { exit }
     months && / -[0-9]/ { is_negative = 1 }
     months && /^Total / { totals = $2 " " $3 " " $4 }
-    END { exit is_negative || months != 120 || totals != expected }
+    END { exit is_negative || months != 120 || skips != expected_skips || totals != expected }
   ' report.txt
 }
 
@@ -74,6 +76,10 @@ awk 'BEGIN {
 "$PROGRAM" old.json --max-categories 500 --plan 120 --out new.json > report.txt
 expect_plan '20,000.00 240,000.00 0.00'
 
+# The same, skipping the month in which they're all due.
+"$PROGRAM" old.json --max-categories 500 --plan 120 --skip 12 --out new.json > report.txt
+expect_plan '0.00 240,000.00 0.00' 10
+
 # The latest plan that dates allow, with the most money that a file may hold.
 cat > old.json <<'END'
 {"current_month": "9990-01", "envelopes": [{"name": "Tax", "kind": "yearly_bill",
@@ -81,3 +87,7 @@ cat > old.json <<'END'
 END
 "$PROGRAM" old.json --max-categories 1 --plan 120 > report.txt
 expect_plan '50,000,000,000,000.00 600,000,000,000,000.00 0.00'
+
+# The same, skipping its first month, in which the bill is overdue and has to be paid.
+"$PROGRAM" old.json --max-categories 1 --plan 120 --skip 1 > report.txt
+expect_plan '54,545,454,545,454.54 600,000,000,000,000.00 0.00' 10
