@@ -1,7 +1,7 @@
 # Notes
 
 ## Open questions about the spec
-1. **What should happen to a bill that's paid in a skipped month, with no earlier month to save in?**
+1. **What should a bill get if it's paid in a skipped month, with no earlier month to save in?**
    Say that the plan starts in December, with `--skip 12`, and Car is due then but lacks 300.00. The
    ticket says that its share is 0.00, and that its payment can't change, so Car would be paid with
    money that it doesn't have. That breaks rule 11, so we kept the rule: Car gets the 300.00 as its
