@@ -121,7 +121,8 @@ Proved, for every budget that the program converts:
   purchases change it. The months run from the first entry's to the last's, and no more than 24 in a
   row have no entry.
 - Each saved category opens, and ends each month, with just what its envelopes held under the old
-  app's rules, spills included. Unassigned money is the same, and so are the old allocations.
+  app's rules, spills included. Unassigned money is the same too, and each `old_allocation` is what
+  you allocated to those envelopes.
 - In `current_month` and every later month, a category's balance changes only by its old allocation
   and its spending, so no spill moves its money.
 - Playing the saved income, allocations and purchases under the new app's rules gives the saved
@@ -129,41 +130,50 @@ Proved, for every budget that the program converts:
 - The income and the purchases are the same, in the same order. Each purchase keeps its date, amount
   and payee, and is under the name of the category that lists its envelope.
 - Each envelope is listed by just one category, which is of its own kind, and no two categories have
-  the same name. So no category, and no name, stands for both a yearly bill and everyday money. But
-  if the old app spilled a bill's money into another envelope, the new budget moves it too. The
-  notice that warns of this is only tested.
+  the same name. So a yearly bill never shares a category with everyday money. But if the old app
+  spilled a bill's money into another envelope, the new budget moves it too. A notice says so only
+  if that envelope is of another kind, and that's only tested.
 - A category that you chose has that name, and just the envelopes that asked for it. There are no
   more categories than the limit.
 - In the history, an allocation that changed, or whose category combines envelopes, is saved with an
   explanation. What the sentences say, and that their figures add up, is only tested.
-- A yearly bill that ends below zero, while another in its category ends above zero, is named in a
-  saved notice which says that it's using another bill's money. The amount and the category in that
+- If a yearly bill ends the history below zero, while another in its category ends it above zero, a
+  saved notice says that it's using another bill's money. The amount and the category in that
   notice, and that no other envelope gets one, are only tested.
-- A plan is saved just when it's asked for, with that many months in a row from the right start. In
-  each, every category of yearly bills has the allocation, spending and balance that the three steps
-  above give its bills, allowing for any skipped month. The month to skip is saved with it.
-- Entering the plan in the new app after the history gives its saved balances, and no planned
-  allocation or balance is below zero. Each bill pays its whole cost out of its own part of that
-  balance, and nothing else is taken from that part. That holds if a month is skipped, too.
-- In a skipped month, a bill gets nothing beyond its extra, unless it's paid then, and that's the
-  plan's first month or the second after a payment in the first. Then it gets just what it lacks.
+- The saved JSON reads back as the converted budget. It's the only file that's written, and goes to
+  `--out` after a check that this isn't the old budget. Another program could still swap the files
+  after that check.
+
+Proved, for every plan:
+- A plan is saved just when it's asked for, with its months and any month to skip. It starts as
+  described above, and each category's allocation, spending and balance follow the three steps.
+- Entering the plan in the new app after the history gives its categories the saved balances. No
+  planned allocation or balance is below zero.
+- Each bill pays its whole cost out of its own money, and nothing else is paid from that money, even
+  if a month is skipped.
+- Nothing is saved toward a bill's cost in a skipped month, unless the bill is paid that month and
+  is short. Then it gets just what it lacks. That can only be in the plan's first month, or in its
+  second if the bill was paid in the first too.
 - Each category pays the same amounts in the same months, whether or not a month is skipped.
-- The history's categories, months and purchases are the same with a plan as without one, even if it
-  skips a month.
-- The saved JSON reads back as that budget. It's the only write, and goes to `--out` after a check
-  that this isn't the old budget. Another program could still swap the files after that check.
+- A plan changes none of the history's categories, months or purchases.
+
+A bill is only proved ready for the month in which the plan pays it, and only if you move none of
+its category's money by hand. The plan starts after your last entry, even one that's months ahead.
+A bill that falls due before then isn't saved for in time, and no notice says so.
 
 The proofs say nothing about a run that's refused or panics. They rely on Stet's library for which
 names count as the same, and on the reading of both apps' rules that NOTES.md gives.
 
 Only tested, mostly on generated budgets against separate models:
-- Parsing the old file, which budgets and plans are refused, and that one which can fit does.
+- Reading the options and the old file, which budgets and plans are refused, and that a budget which
+  can fit the limit does.
 - Which envelopes are combined to fit the limit, that no more are than it needs, and the names that
   are made up for them.
 - The words and figures in the explanations and the notices, and which categories a notice leads to.
 - The plan's list of bills, its monthly totals, and that its explanations are there and add up.
-- That no notice simply says to move a yearly bill's money into another kind of envelope, or,
-  with a plan, to move any out of a bill that has a cost.
+- That no notice simply says to move a yearly bill's money into another kind of envelope, or, with a
+  plan, to move any out of a bill that has a cost. One may still say to move money out of a bill
+  with no cost, which can leave another in its category short.
 - The printed report, which is read back and compared with the saved budget, signs included.
 - The exit codes, and, in a simulation, that a crash leaves no half-written file.
 
