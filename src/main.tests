@@ -164,6 +164,8 @@ test "each example of a plan prints its report" with scenarios {
     ("overspent", "-n 3 --plan 2"),
     ("due-now", "-n 3 --plan 2"),
     ("late-start", "-n 1 --plan 2"),
+    ("allocated-ahead", "-n 2 --plan 1"),
+    ("just-paid", "-n 2 --plan 1"),
     ("no-plan", "-n 2"),
     ("ended-spills", "-n 4 --plan 1"),
     ("skip-december", "-n 1 --plan 5 --skip 12"),

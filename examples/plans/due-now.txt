@@ -38,5 +38,7 @@ Total         130.84   0.00   180.84
 
 Before you carry on
 ===================
+- Car is due in 2026-03, but the plan only pays it in 2026-04. Check that it has
+  its 660.00 in time. If it's already paid, move its due on a year.
 - Anything above 900.00 in Tax will no longer spill into Holiday. The plan
   counts on that money, so leave it where it is.

@@ -48,3 +48,9 @@ Tax + Car
   - The shares are Tax 8.00 + Car 100.00.
   - Spending is Tax 0.00 + Car 100.00.
   - The balance is Tax 716.00 + Car 0.00.
+
+Before you carry on
+===================
+- Car (now in the category Tax + Car) is due in 2025-07, but the plan only pays
+  it in 2026-06. Check that it has its 100.00 in time. If it's already paid,
+  move its due on a year.
