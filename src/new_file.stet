@@ -191,6 +191,7 @@ pub fn convert(
   claim if succeeds and plan_length is not none { result.plan?.skip == skip }
   claim if succeeds { promises.follows_plan_rules(file, result) }
   claim if succeeds { promises.bills_are_ready(file, result) }
+  claim if succeeds { promises.points_out_overdue_bills(file, result) }
   claim if succeeds { promises.skips_its_month(file, result) }
   claim if succeeds { promises.plan_plays_in_new_app(result) }
 

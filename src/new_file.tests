@@ -178,8 +178,8 @@ fn are_together(saved: NewFile, first: Str, second: Str) -> Bool {
 }
 
 // After those about bills, there's a notice for each last shortfall, each bill that uses another's
-// money, each that a plan saves nothing for, each spill that ends, and a last month whose spills
-// may have run too soon.
+// money, each that a plan saves nothing for, each that's due before it starts, each spill that
+// ends, and a last month whose spills may have run too soon.
 fn check_notices(
   file: OldFile,
   saved: NewFile,
@@ -214,6 +214,18 @@ fn check_notices(
     if saved.plan is not none and envelope_called(file, bill).cost is none {
       notices.push(
         "{located(saved, bill)} has no cost or due month, so the plan saves nothing for it."
+      )
+    }
+  }
+
+  for bill in file.envelopes {
+    (some(cost), some(due), some(plan)) = (bill.cost, bill.due, saved.plan) else continue
+    start = plan.months[0].month
+    if month_number(due) < month_number(start) {
+      notices.push(
+        "{located(saved, bill.name)} is due in {due}, but the plan only pays it in {start}. Check "
+          + "that it has its {written(cost.units)} in time. If it's already paid, move its due on "
+          + "a year."
       )
     }
   }

@@ -300,6 +300,22 @@ pub spec fn bills_are_ready(file: OldFile, saved: NewFile) -> Bool {
   }
 }
 
+pub spec fn warns_of_overdue(notice: Str, bill: Str) -> Bool {
+  (notice.starts_with("{bill} is due in ") or notice.starts_with("{bill} (now in the category "))
+    and notice.ends_with(" in time. If it's already paid, move its due on a year.")
+}
+
+// The harm to rule out: a bill falls due before the plan can save for it, and nothing says so.
+pub spec fn points_out_overdue_bills(file: OldFile, saved: NewFile) -> Bool {
+  plan = saved.plan else return true
+  start = plan.months.first()?.month else return false
+  every bill in file.envelopes {
+    if bill.due is some(due) and due < start {
+      any notice in saved.notices { warns_of_overdue(notice, bill.name) }
+    }
+  }
+}
+
 // A skipped month saves only for a payment that no earlier month of the plan could save for.
 pub spec fn skips_its_month(file: OldFile, saved: NewFile) -> Bool {
   plan = saved.plan else return true
