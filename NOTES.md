@@ -32,6 +32,7 @@
     never becomes a purchase.
 13. Every planned allocation is zero or more, and its explanation adds up.
 14. Skipping a month changes no payment's month or amount, and nothing in the history.
+15. We're always told of a bill that falls due before the plan starts.
 
 ## Other rules
 - The history covers every month from the earliest entry's to the latest's, including empty ones.
@@ -51,8 +52,9 @@
   instead to leave that money where it is, whatever the other envelope's kind.
 - With no months, the notices about overspending go by the opening balances.
 - The notices come in this order: money that left a bill, overspent categories, bills that use
-  another's money, bills that a plan saves nothing for (both in the envelopes' order), ended spills,
-  and a last month that was taken as over.
+  another's money, bills that a plan saves nothing for, bills that are due before it starts (all
+  three in the envelopes' order), ended spills, and a last month that was taken as over.
+- A bill that's due before the plan starts gets its notice even if it already has its whole cost.
 - With a plan, the notice for an overspent category of yearly bills says that the plan allows for
   it.
 - A `cost` or a `due` that's `null` counts as left out, like an envelope's `category`.

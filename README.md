@@ -76,6 +76,10 @@ history. Each bill starts with what its own envelope ended with, and no spills r
 A category's allocation is its bills' shares and extras, less any shortfall that the new app has
 reset. A notice names each bill that has no cost, since the plan saves nothing for it.
 
+The plan starts after your last entry, even one that's months ahead, so a bill may fall due before
+then. [A notice](examples/plans/allocated-ahead.txt) names each such bill. Check that it has its
+cost in time, or if it's already paid, move its `due` on a year.
+
 To put nothing aside in one month of every year, add `--skip M`, where M is from 1 to 12. In
 [that month](examples/plans/skip-december.txt) each share is 0.00, and it never counts among the
 months left, even after the plan's end. It still counts toward the plan's length, and its extras,
@@ -151,6 +155,9 @@ Proved, for every plan:
   planned allocation or balance is below zero.
 - Each bill pays its whole cost out of its own money, and nothing else is paid from that money, even
   if a month is skipped.
+- If a bill is due before the plan starts, a saved notice names it, and says to move its `due` on if
+  it's already paid. The months, cost and category in that notice, and that no other bill gets one,
+  are only tested.
 - Nothing is saved toward a bill's cost in a skipped month, unless the bill is paid that month and
   is short. Then it gets just what it lacks. That can only be in the plan's first month, or in its
   second if the bill was paid in the first too.
@@ -158,8 +165,7 @@ Proved, for every plan:
 - A plan changes none of the history's categories, months or purchases.
 
 A bill is only proved ready for the month in which the plan pays it, and only if you move none of
-its category's money by hand. The plan starts after your last entry, even one that's months ahead.
-A bill that falls due before then isn't saved for in time, and no notice says so.
+its category's money by hand. One that's due before the plan starts isn't saved for in time.
 
 The proofs say nothing about a run that's refused or panics. They rely on Stet's library for which
 names count as the same, and on the reading of both apps' rules that NOTES.md gives.

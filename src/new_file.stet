@@ -216,7 +216,7 @@ pub fn convert(
     income: moved.budget.income,
     purchases: moved.budget.purchases.map(purchase => purchase_entry(moved, purchase)),
     plan: plan.map(made => plan_entry(moved, made)),
-    notices: notices.list(moved, has_plan: plan is not none),
+    notices: notices.list(moved, plan_start: plan?.months[0].month),
   }
 
   proof categories_are_right(file, source, saved)

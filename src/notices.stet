@@ -1,4 +1,5 @@
 // What the household should know before it carries on in the new app.
+import time { YearMonth }
 import ./explain { amount }
 import ./ledger { Money }
 import ./migration { Migration }
@@ -113,6 +114,39 @@ fn unplanned_bills(migration: Migration) -> List<Text> {
   notices
 }
 
+// Each of the first `count` envelopes has a notice, if it's a bill that's due before `start`.
+pub spec fn cover_overdue_bills(
+  migration: Migration,
+  start: YearMonth,
+  notices: [Text],
+  count: Int,
+) -> Bool {
+  every bill, envelope in migration.budget.envelopes {
+    if bill < count and envelope.due is some(due) and due < start {
+      any notice in notices { promises.warns_of_overdue(notice, envelope.name) }
+    }
+  }
+}
+
+// The plan pays these in its first month, which is too late if they really are unpaid.
+fn overdue_bills(migration: Migration, start: YearMonth) -> List<Text> {
+  claim cover_overdue_bills(migration, start, result, migration.budget.envelopes.size)
+
+  var notices = List<Text>()
+  for bill, envelope in migration.budget.envelopes {
+    invariant cover_overdue_bills(migration, start, notices, bill)
+
+    (some(cost), some(due)) = (envelope.cost, envelope.due) else continue
+    if due >= start { continue }
+    notices.push(
+      "{place(migration, bill)} is due in {due}, but the plan only pays it in {start}. Check that "
+        + "it has its {amount(cost)} in time. If it's already paid, move its due on a year."
+    )
+  }
+
+  notices
+}
+
 fn advice_for(migration: Migration, spill: old_rules.Spill, has_plan: Bool) -> Text {
   (giver, receiver) = match spill.what {
     :leftover(_) => (spill.from, spill.into)
@@ -158,13 +192,24 @@ fn month_taken_as_over(migration: Migration) -> List<Text> {
   ]
 }
 
-pub fn list(migration: Migration, has_plan: Bool = false) -> List<Text> {
+// `plan_start` is the plan's first month, if there's a plan.
+pub fn list(migration: Migration, plan_start: YearMonth? = none) -> List<Text> {
   claim cover_short_bills(migration, result, migration.budget.envelopes.size)
+  claim if plan_start is some(start) {
+    cover_overdue_bills(migration, start, result, migration.budget.envelopes.size)
+  }
+
+  has_plan = plan_start is not none
+  about_plan: List<Text> = if plan_start is some(start) {
+    unplanned_bills(migration) + overdue_bills(migration, start)
+  } else {
+    []
+  }
 
   moves_out_of_bills(migration)
     + coming_resets(migration, has_plan)
     + hidden_shortfalls(migration)
-    + (if has_plan { unplanned_bills(migration) } else { [] })
+    + about_plan
     + ended_spills(migration, has_plan)
     + month_taken_as_over(migration)
 }
