@@ -5,7 +5,12 @@ import server/scenarios {
 
 const pension: Str = embed "../examples/pension.json"
 const pension_report: Str = embed "../examples/pension-report.txt"
-const plans = embed "../examples/plans/"
+const examples = embed "../examples/"
+
+fn example(path: Str) -> Text {
+  found = examples.first_where(file => file.0 == path) else panic("that's an example")
+  found.1.utf8_lossy()
+}
 
 fn with_tool(scene: fn()) {
   scenarios.run(main, autostart: false, files: [("old.json", pension)], scene)
@@ -76,7 +81,18 @@ test "from the current month on, nothing spills, but a shortfall is still reset"
     "A leftover in Food will no longer spill into Holiday. From now on, move that money yourself.",
     "Overspending in Treats will no longer spill into Holiday. From now on, move that money "
       + "yourself.",
+    "The last entry is in 2026-04, but current_month is 2026-03. Check both, since spills run only "
+      + "before current_month.",
   ]
+}
+
+test "each example with a current month prints its report" with scenarios {
+  (name, options) = each(("year-too-early", "-n 2"), ("year-too-late", "-n 2"))
+  with_tool(() => {
+    write_file("moving.json", example("mid-month/{name}.json"))
+    expect run_command("moving.json {options}")
+      == CommandResult { stdout: example("mid-month/{name}.txt") }
+  })
 }
 
 test "a budget that can't fit is refused, and nothing is saved" with scenarios {
@@ -152,11 +168,6 @@ test "a mistyped year is refused, with no report and nothing saved" with scenari
   })
 }
 
-fn plan_example(name: Str) -> Text {
-  found = plans.first_where(file => file.0 == name) else panic("that's an example")
-  found.1.utf8_lossy()
-}
-
 test "each example of a plan prints its report" with scenarios {
   (name, options) = each(
     ("one-bill", "-n 2 --plan 4"),
@@ -174,17 +185,17 @@ test "each example of a plan prints its report" with scenarios {
     ("skip-after-the-end", "-n 2 --plan 1 --skip 12"),
   )
   with_tool(() => {
-    write_file("bills.json", plan_example("{name}.json"))
+    write_file("bills.json", example("plans/{name}.json"))
     expect run_command("bills.json {options}")
-      == CommandResult { stdout: plan_example("{name}.txt") }
+      == CommandResult { stdout: example("plans/{name}.txt") }
   })
 }
 
 test "without a plan, a bill's cost doesn't change the advice for an ended spill" with scenarios {
   with_tool(() => {
-    write_file("bills.json", plan_example("ended-spills.json"))
+    write_file("bills.json", example("plans/ended-spills.json"))
     expect run_command("bills.json -n 4")
-      == CommandResult { stdout: plan_example("ended-spills-no-plan.txt") }
+      == CommandResult { stdout: example("plans/ended-spills-no-plan.txt") }
   })
 }
 
@@ -267,7 +278,7 @@ test "--skip needs a plan and a month of the year, or nothing is printed or save
     "--plan 3 --skip",
   )
   with_tool(() => {
-    write_file("bill.json", plan_example("skip-december.json"))
+    write_file("bill.json", example("plans/skip-december.json"))
     refused = run_command("bill.json -n 1 -o new.json {options}")
     expect refused.exit_code == 2 and refused.stdout == ""
     expect refused.stderr.lines()[0].contains("--skip")

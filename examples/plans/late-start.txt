@@ -54,3 +54,5 @@ Before you carry on
 - Car (now in the category Tax + Car) is due in 2025-07, but the plan only pays
   it in 2026-06. Check that it has its 100.00 in time. If it's already paid,
   move its due on a year.
+- The last entry is in 2026-03, but current_month is 2026-06. Check both, since
+  spills run only before current_month.
