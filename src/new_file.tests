@@ -179,7 +179,7 @@ fn are_together(saved: NewFile, first: Str, second: Str) -> Bool {
 
 // After those about bills, there's a notice for each last shortfall, each bill that uses another's
 // money, each that a plan saves nothing for, each that's due before it starts, each spill that
-// ends, and a last month whose spills may have run too soon.
+// ends, a last month whose spills may have run too soon, and a current month that may be mistyped.
 fn check_notices(
   file: OldFile,
   saved: NewFile,
@@ -248,6 +248,15 @@ fn check_notices(
   crossed = last_transfers.any(each => not are_together(saved, each.giver, each.receiver))
   if file.current_month is none and crossed and saved.months.last() is some(last) {
     notices.push("The history takes {last.month} as over, and ran its spills.")
+  }
+
+  if file.current_month is some(current) and saved.months.last() is some(last) {
+    if file.spills.size > 0 and month_number(current) - month_number(last.month) is not 0 | 1 {
+      notices.push(
+        "The last entry is in {last.month}, but current_month is {current}. Check both, since "
+          + "spills run only before current_month."
+      )
+    }
   }
 
   expect saved.notices.size == notices.size

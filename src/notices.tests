@@ -158,6 +158,31 @@ test "a last month that was taken as over is pointed out, if its spills moved an
     == [ended]
 }
 
+type Slip = Int where -1200 <= it <= 1200  // how many months a mistyped one is out by
+
+// This goes by what the slip did to the saved budget, whatever its spills are.
+test "a mistyped current_month that changes any figure is shown in the final notice" (
+  sample: Sample,
+  limit: Limit,
+  slip: Slip,
+) {
+  // The tests of new_file check which budgets are refused.
+  file = sample.file()
+  last = (new_file.convert(file, limit) catch _ { return }).months.last() else return
+  meant = last.month.plus_months(each(0, 1)) else panic("that's a month")
+  typed = meant.plus_months(slip) else panic("that's a month")
+
+  // Nothing could tell that one of these is a slip.
+  if 0 <= last.month.months_until(typed) <= 1 { return }
+
+  right = new_file.convert(OldFile { ..file, current_month: meant }, limit)
+  wrong = new_file.convert(OldFile { ..file, current_month: typed }, limit)
+  expect not right.notices.any(notice => notice.contains("current_month"))
+  if wrong.months != right.months {
+    expect wrong.notices.last()?.contains("current_month is {typed}.") == true
+  }
+}
+
 test "a notice says where an envelope went, even if a yearly bill now has its name" {
   envelopes = [
     Envelope { name: "Car", kind: :everyday, category: "Fuel" },
