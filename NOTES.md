@@ -41,6 +41,8 @@
   on both sides of the earliest one.
 - `current_month` isn't an entry, so it adds no months and bridges no gap. It may lie before or
   after all the entries. A value that isn't a month is refused, even `null`.
+- Any listed spill is enough for the notice to check `current_month`, even one that's inside a
+  category or never moved money.
 - Spills run at a month's end, once each, in the order listed. In a month that isn't over they move
   nothing, so they add nothing to an envelope's use, but the new app's resets still happen.
 - A spill out of a yearly bill is replayed, and isn't a merge. A notice points out each time that
@@ -53,7 +55,8 @@
 - With no months, the notices about overspending go by the opening balances.
 - The notices come in this order: money that left a bill, overspent categories, bills that use
   another's money, bills that a plan saves nothing for, bills that are due before it starts (all
-  three in the envelopes' order), ended spills, and a last month that was taken as over.
+  three in the envelopes' order), ended spills, and a last month that was taken as over or a
+  `current_month` to check.
 - A bill that's due before the plan starts gets its notice even if it already has its whole cost.
 - With a plan, the notice for an overspent category of yearly bills says that the plan allows for
   it.

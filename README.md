@@ -38,9 +38,14 @@ If you move in the middle of a month, give it as `current_month`. No spill runs 
 any later one, so what's left for food stays there. Without it, every month is taken as over, and
 the final notice says so if a spill moved money between two categories in the last one.
 
-To catch a mistyped year, a budget is refused if, between two entries, more than 24 months in a row
-have no income, allocation or purchase. An entry of 0.00 counts, so it can bridge a real gap. A
-smaller slip, such as 2027 for 2026, isn't caught.
+A mistyped `current_month` changes which spills run. So if the budget has a spill and a history, and
+`current_month` is neither the last entry's month nor the next,
+[the final notice](examples/mid-month/year-too-early.txt) asks you to check both. A slip to one of
+those two months isn't caught.
+
+To catch an entry's mistyped year, a budget is refused if, between two entries, more than 24 months
+in a row have no income, allocation or purchase. An entry of 0.00 counts, so it can bridge a real
+gap. A smaller slip, such as 2027 for 2026, isn't refused.
 
 ## Which envelopes are combined
 Only envelopes of one kind share a category, and no more are combined than the limit needs. Everyday
@@ -176,6 +181,7 @@ Only tested, mostly on generated budgets against separate models:
 - Which envelopes are combined to fit the limit, that no more are than it needs, and the names that
   are made up for them.
 - The words and figures in the explanations and the notices, and which categories a notice leads to.
+- That you're asked to check a `current_month` that may be mistyped.
 - The plan's list of bills, its monthly totals, and that its explanations are there and add up.
 - That no notice simply says to move a yearly bill's money into another kind of envelope, or, with a
   plan, to move any out of a bill that has a cost. One may still say to move money out of a bill

@@ -192,6 +192,18 @@ fn month_taken_as_over(migration: Migration) -> List<Text> {
   ]
 }
 
+// A household usually moves in the month of its last entry or the next, so any other may be a slip.
+fn doubtful_current_month(migration: Migration) -> List<Text> {
+  current = migration.budget.current_month else return []
+  last = migration.history.months.last()?.month else return []
+  if migration.budget.spills.is_empty() or 0 <= last.months_until(current) <= 1 { return [] }
+
+  [
+    "The last entry is in {last}, but current_month is {current}. Check both, since spills run only "
+      + "before current_month.",
+  ]
+}
+
 // `plan_start` is the plan's first month, if there's a plan.
 pub fn list(migration: Migration, plan_start: YearMonth? = none) -> List<Text> {
   claim cover_short_bills(migration, result, migration.budget.envelopes.size)
@@ -212,4 +224,5 @@ pub fn list(migration: Migration, plan_start: YearMonth? = none) -> List<Text> {
     + about_plan
     + ended_spills(migration, has_plan)
     + month_taken_as_over(migration)
+    + doubtful_current_month(migration)
 }

@@ -149,8 +149,11 @@ test "a last month that was taken as over is pointed out, if its spills moved an
   expect list(migration.migrate(file, 2)) == [ended, march_is_over]
 
   // The household has said which months are over.
-  current_month = YearMonth { year: 2026, month: each(2, 3, 4) }
-  expect list(migration.migrate(OldFile { ..file, current_month }, 2)) == [ended]
+  current_month = YearMonth { year: 2026, month: each(2, 3, 4, 5) }
+  doubt: Text = "The last entry is in 2026-03, but current_month is {current_month}. Check both, "
+    + "since spills run only before current_month."
+  expect list(migration.migrate(OldFile { ..file, current_month }, 2))
+    == if current_month.month is 3 | 4 { [ended] } else { [ended, doubt] }
 
   // Nothing is left to spill in April.
   april = Allocation { month: YearMonth { year: 2026, month: 4 }, envelope: "Food", amount: 0 }
@@ -215,7 +218,7 @@ test "each notice leads to the categories that hold its money" (sample: Sample, 
   // The tests of new_file check which budgets are refused.
   saved = new_file.convert(sample.file(), limit) catch _ { return }
   for notice in saved.notices {
-    if notice.starts_with("The history takes ") { continue }  // This one names only a month.
+    if notice.ends_with(" current_month.") { continue }  // These name only months.
     places = places_in(notice)
     expect places.size > 0 or saved.categories.any(each => notice.starts_with("{each.name} ends "))
     for place in places {
