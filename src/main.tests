@@ -87,7 +87,12 @@ test "from the current month on, nothing spills, but a shortfall is still reset"
 }
 
 test "each example with a current month prints its report" with scenarios {
-  (name, options) = each(("year-too-early", "-n 2"), ("year-too-late", "-n 2"))
+  (name, options) = each(
+    ("year-too-early", "-n 2"),
+    ("year-too-late", "-n 2"),
+    ("overspent-so-far", "-n 2"),
+    ("overspent-last-month", "-n 3"),
+  )
   with_tool(() => {
     write_file("moving.json", example("mid-month/{name}.json"))
     expect run_command("moving.json {options}")

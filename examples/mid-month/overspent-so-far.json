@@ -1,0 +1,13 @@
+{
+  "current_month": "2026-03",
+  "envelopes": [
+    {"name": "Food", "kind": "everyday"},
+    {"name": "Holiday", "kind": "savings", "opening": 500}
+  ],
+  "spills": [
+    {"from": "Food", "into": "Holiday", "what": "overspending"}
+  ],
+  "purchases": [
+    {"date": "2026-03-09", "envelope": "Food", "amount": 30}
+  ]
+}
