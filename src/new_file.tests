@@ -41,6 +41,11 @@ fn App.total(self) -> Int { @held.values().sum() + @unassigned }
 // Money that a spill took from one envelope and gave to another.
 data Transfer { giver: Text, receiver: Text, cents: Int, what: Spilled }
 
+fn is_over(file: OldFile, month: time.YearMonth) -> Bool {
+  current = file.current_month else return true
+  current.months_until(month) < 0
+}
+
 fn play_old_month(edit app: App, file: OldFile, month: time.YearMonth) -> List<Transfer> {
   app.receive(file.income, month)
   for entry in file.allocations {
@@ -51,7 +56,7 @@ fn play_old_month(edit app: App, file: OldFile, month: time.YearMonth) -> List<T
     if entry.date.year_month() == month { app.add(entry.envelope, -entry.amount.units) }
   }
 
-  if file.current_month is some(current) and current.months_until(month) >= 0 { return [] }
+  if not is_over(file, month) { return [] }
 
   var transfers = List<Transfer>()
   for spill in file.spills {
@@ -149,9 +154,13 @@ fn check_parts(file: OldFile, month: time.YearMonth, category: Category, line: L
   expect line.explanation.has("The balance is {parts(category, name => old_app.balance(name))}.")
 }
 
+fn home_of(saved: NewFile, name: Str) -> Category {
+  saved.categories.first_where(each => lists(each, name)) else panic("it has a category")
+}
+
 // An envelope's name, with its category unless that's just the same envelope.
 fn located(saved: NewFile, name: Str) -> Text {
-  home = saved.categories.first_where(each => lists(each, name)) else panic("it has a category")
+  home = home_of(saved, name)
   if home.old_envelopes == [home.name] {
     Text(name)
   } else {
@@ -191,8 +200,15 @@ fn check_notices(
   var notices = copy about_bills
   for category in saved.categories {
     held = new_app.balance(category.name)
-    if held < 0 {
-      is_planned = saved.plan is not none and category.kind == :yearly_bill
+    if held >= 0 { continue }
+    is_planned = saved.plan is not none and category.kind == :yearly_bill
+    if not is_planned and saved.months.last() is some(last) and not is_over(file, last.month) {
+      notices.push(
+        "{category.name} is {written(-held)} overspent so far in {last.month}. The new app will "
+          + "take whatever you haven't covered by the month's end from unassigned money, so next "
+          + "month allocate less by only that much."
+      )
+    } else {
       notices.push(
         "{category.name} ends {written(-held)} overspent. Next month the new app will take that "
           + "from unassigned money, "
@@ -430,6 +446,51 @@ test "a yearly bill's category never shares its name with everyday money" {
   })
 
   check_conversion(OldFile { envelopes, purchases }, each(1..=4))
+}
+
+// How much less a notice says to allocate to a category, once it has ended the month with `held`.
+fn advised_cut(notice: Str, category: Str, held: Int) -> Int? {
+  if notice.starts_with("{category} is ") and notice.contains(" whatever you haven't covered ") {
+    return max(-held, 0)
+  }
+
+  if not notice.contains(" allocate that much less ") { return none }
+  figure = (try notice.strip_prefix("{category} ends ")).cut(' ').0
+  (Money.read(figure.replace(",", "")) else panic("that's an amount")).units
+}
+
+// The household does all that it's told. It moves by hand what would still have spilled in the last
+// month, and then allocates less.
+test "doing as the notices say corrects a category's overspending just once" (
+  sample: Sample,
+  limit: Limit,
+) {
+  // The tests above check which budgets are refused.
+  file = sample.file()
+  saved = convert(file, limit) catch _ { return }
+  last = saved.months.last() else return
+  var old_app = open_old_app(file), new_app = open_new_app(saved)
+  for month in saved.months {
+    play_new_month(edit new_app, saved, month)
+    if month.month < last.month { _ = play_old_month(edit old_app, file, month.month) }
+  }
+
+  transfers = play_old_month(edit old_app, OldFile { ..file, current_month: none }, last.month)
+  if not is_over(file, last.month) {
+    for transfer in transfers {
+      new_app.add(home_of(saved, transfer.giver).name, -transfer.cents)
+      new_app.add(home_of(saved, transfer.receiver).name, transfer.cents)
+    }
+  }
+
+  for at, category in saved.categories {
+    if last.lines[at].balance >= 0 { continue }
+    held = new_app.balance(category.name)
+    cuts = saved.notices.filter_map(notice => advised_cut(notice, category.name, held))
+
+    // After the reset and the cut, next month's usual allocation goes as far as in the old app.
+    expect max(held, 0) - cuts.sum() == category.old_envelopes.sum(name => old_app.balance(name))
+  }
 }
 
 fn month_number(month: time.YearMonth) -> Int { month.year * 12 + month.month }
