@@ -52,14 +52,15 @@
   move only what the bill won't need, whether or not the spill ever moved money.
 - With a plan, if an ended spill's money would come out of a bill that has a cost, its notice says
   instead to leave that money where it is, whatever the other envelope's kind.
-- With no months, the notices about overspending go by the opening balances.
+- With no months, the notices about overspending go by the opening balances, and say that a category
+  "ends" overspent, whatever `current_month` is.
 - The notices come in this order: money that left a bill, overspent categories, bills that use
   another's money, bills that a plan saves nothing for, bills that are due before it starts (all
   three in the envelopes' order), ended spills, and a last month that was taken as over or a
   `current_month` to check.
 - A bill that's due before the plan starts gets its notice even if it already has its whole cost.
 - With a plan, the notice for an overspent category of yearly bills says that the plan allows for
-  it.
+  it, even if the history's last month isn't over.
 - A `cost` or a `due` that's `null` counts as left out, like an envelope's `category`.
 - How far a `due` is from the plan's start is only checked with `--plan`. If several are too far,
   the first such bill is named.

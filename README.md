@@ -38,6 +38,11 @@ If you move in the middle of a month, give it as `current_month`. No spill runs 
 any later one, so what's left for food stays there. Without it, every month is taken as over, and
 the final notice says so if a spill moved money between two categories in the last one.
 
+If the history's last month isn't over, you can still cover its overspending by hand. So
+[the notice](examples/mid-month/overspent-so-far.txt) for an overspent category says to allocate
+less next month by only what you haven't covered. Months that you've allocated ahead are worked out
+as if you move nothing by hand.
+
 A mistyped `current_month` changes which spills run. So if the budget has a spill and a history, and
 `current_month` is neither the last entry's month nor the next,
 [the final notice](examples/mid-month/year-too-early.txt) asks you to check both. A slip to one of
@@ -181,6 +186,7 @@ Only tested, mostly on generated budgets against separate models:
 - Which envelopes are combined to fit the limit, that no more are than it needs, and the names that
   are made up for them.
 - The words and figures in the explanations and the notices, and which categories a notice leads to.
+- That without a plan, doing as the notices say corrects the last month's overspending just once.
 - That you're asked to check a `current_month` that may be mistyped.
 - The plan's list of bills, its monthly totals, and that its explanations are there and add up.
 - That no notice simply says to move a yearly bill's money into another kind of envelope, or, with a

@@ -38,22 +38,32 @@ fn moves_out_of_bills(migration: Migration) -> List<Text> {
   })
 }
 
+fn reset_notice(migration: Migration, category: Size, held: Money, has_plan: Bool) -> Text {
+  name = migration.names[category]
+  reset = "{name} ends {amount(-held)} overspent. Next month the new app will take that from "
+    + "unassigned money"
+  if has_plan and migration.grouping.categories[category].kind == :yearly_bill {
+    return "{reset}, and the plan allows for that."
+  }
+
+  // Until the month is over they may still cover it, as the notice of an ended spill tells them to.
+  if migration.history.months.last()?.month is some(last) and not migration.budget.is_over(last) {
+    return "{name} is {amount(-held)} overspent so far in {last}. The new app will take whatever "
+      + "you haven't covered by the month's end from unassigned money, so next month allocate less "
+      + "by only that much."
+  }
+
+  "{reset}, so allocate that much less than usual to stay as you were."
+}
+
 // The history ends before the month in which the new app will reset these.
 fn coming_resets(migration: Migration, has_plan: Bool) -> List<Text> {
   closing = migration.history.months.last()?.new_closing else migration.history.new_opening
   var notices = List<Text>()
   for category, held in closing.held {
-    if held >= 0 { continue }
-    advice = if has_plan and migration.grouping.categories[category].kind == :yearly_bill {
-      "and the plan allows for that"
-    } else {
-      "so allocate that much less than usual to stay as you were"
+    if held < 0 {
+      notices.push(reset_notice(migration, category, held, has_plan))
     }
-
-    notices.push(
-      "{migration.names[category]} ends {amount(-held)} overspent. Next month the new app will take "
-        + "that from unassigned money, {advice}."
-    )
   }
 
   notices

@@ -220,7 +220,10 @@ test "each notice leads to the categories that hold its money" (sample: Sample, 
   for notice in saved.notices {
     if notice.ends_with(" current_month.") { continue }  // These name only months.
     places = places_in(notice)
-    expect places.size > 0 or saved.categories.any(each => notice.starts_with("{each.name} ends "))
+    expect places.size > 0 or saved.categories.any(each => {
+      notice.starts_with("{each.name} ends ") or notice.starts_with("{each.name} is ")
+    })
+
     for place in places {
       (envelope, aside) = place.cut_text(" (now in the category ")
       looked_up = aside?.strip_suffix(")") else envelope

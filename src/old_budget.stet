@@ -21,9 +21,14 @@ pub data OldBudget {
   purchases: List<Purchase>,
 }
 
+pub fn OldBudget.is_over(self, month: YearMonth) -> Bool {
+  current = @current_month else return true
+  month < current
+}
+
 // Spills run at a month's end, so none has run yet in a month that isn't over.
 pub fn OldBudget.spills_in(self, month: YearMonth) -> [Spill] {
-  if @current_month is some(current) and month >= current { [] } else { @spills }
+  if @is_over(month) { @spills } else { [] }
 }
 
 // Just one envelope has this name, and it's at this position.
