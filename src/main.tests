@@ -184,6 +184,7 @@ test "each example of a plan prints its report" with scenarios {
     ("just-paid", "-n 2 --plan 1"),
     ("no-plan", "-n 2"),
     ("ended-spills", "-n 4 --plan 1"),
+    ("spill-through-category", "-n 2 --plan 2"),
     ("skip-december", "-n 1 --plan 5 --skip 12"),
     ("skip-due-month", "-n 1 --plan 4 --skip 12"),
     ("skip-first-month", "-n 2 --plan 3 --skip 7"),
