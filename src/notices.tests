@@ -236,10 +236,10 @@ test "each notice leads to the categories that hold its money" (sample: Sample, 
   }
 }
 
-// The kind of the category in which the household would look for a place that a notice names.
-fn kind_at(saved: new_file.NewFile, place: Str) -> old_file.Kind {
+// The category in which the household would look for a place that a notice names.
+fn category_at(saved: new_file.NewFile, place: Str) -> new_file.Category {
   name = place.cut_text(" (now in the category ").1?.strip_suffix(")") else place
-  saved.categories.first_where(each => each.name == name)?.kind else panic("that's a category")
+  saved.categories.first_where(each => each.name == name) else panic("that's a category")
 }
 
 // This goes by what a notice would have the household do, and not by the spill that it's about.
@@ -253,8 +253,8 @@ test "no notice simply says to move a bill's money to another kind" (sample: Sam
 
     // To pass on overspending, they'd take money from the second place.
     if notice.starts_with("Overspending in ") { places.reverse() }
-    drains_bill =
-      kind_at(saved, places[0]) == :yearly_bill and kind_at(saved, places[1]) != :yearly_bill
+    drains_bill = category_at(saved, places[0]).kind == :yearly_bill
+      and category_at(saved, places[1]).kind != :yearly_bill
     expect drains_bill == notice.ends_with(
       ". That money is for a yearly bill, so move only what the bill won't need."
     )
@@ -262,20 +262,56 @@ test "no notice simply says to move a bill's money to another kind" (sample: Sam
   }
 }
 
-test "with a plan, money is to be left alone just if it's in a bill that has a cost" (
+// The category that the household would take money from, to make an ended spill by hand.
+fn source_of(saved: new_file.NewFile, notice: Str) -> new_file.Category {
+  category_at(saved, places_in(notice)[if notice.starts_with("Overspending in ") { 1 } else { 0 }])
+}
+
+// A generated spill seldom leaves a category that has bills both with and without a cost.
+fn with_every_spill(take file: OldFile) -> OldFile {
+  names = file.envelopes.map(envelope => envelope.name)
+  for from in names {
+    for into in names {
+      if from == into { continue }
+      file.spills += [spill(from, into, :leftover), spill(from, into, :overspending)]
+    }
+  }
+
+  file
+}
+
+// This goes by what the plan pays, and not by which bills have costs. Any bill that it saves for is
+// paid within 25 months.
+test "no notice says to move money out of a category that the plan pays from" (
   sample: PlanSample,
   limit: Limit,
 ) {
   // The tests of new_file check which plans are refused.
-  saved = new_file.convert(sample.file(), limit, 1) catch _ { return }
+  saved = new_file.convert(with_every_spill(sample.file()), limit, 25) catch _ { return }
   plan = saved.plan else panic("a plan was asked for")
-  unplanned = new_file.convert(sample.file(), limit)
+  payments = plan.months.flat_map(month => month.lines.filter(line => line.spent > 0))
+  for notice in saved.notices {
+    if not notice.replace(" move its due ", " ").contains(" move ") { continue }
+    source = source_of(saved, notice)
+    expect not payments.any(line => line.category == source.name)
+  }
+}
+
+test "with a plan, money is to be left alone just if its category has a bill with a cost" (
+  sample: PlanSample,
+  limit: Limit,
+) {
+  // The tests of new_file check which plans are refused.
+  file = if each(false, true) { with_every_spill(sample.file()) } else { sample.file() }
+  saved = new_file.convert(file, limit, 1) catch _ { return }
+  plan = saved.plan else panic("a plan was asked for")
+  unplanned = new_file.convert(file, limit)
   were = unplanned.notices.filter(notice => notice.contains(" will no longer spill "))
   are = saved.notices.filter(notice => notice.contains(" will no longer spill "))
   expect are.size == were.size
   for at, was in were {
-    source = places_in(was)[if was.starts_with("Overspending in ") { 1 } else { 0 }]
-    if plan.bills.any(bill => bill.name == source.cut_text(" (now in the category ").0) {
+    source = source_of(saved, was)
+    if plan.bills.any(bill => source.old_envelopes.has(bill.name)) {
       expect are[at]
         == "{was.cut_text(". ").0}. The plan counts on that money, so leave it where it is."
     } else {
