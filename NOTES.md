@@ -33,6 +33,7 @@
 13. Every planned allocation is zero or more, and its explanation adds up.
 14. Skipping a month changes no payment's month or amount, and nothing in the history.
 15. We're always told of a bill that falls due before the plan starts.
+16. With a plan, we're never told to move money out of a category that holds a bill with a cost.
 
 ## Other rules
 - The history covers every month from the earliest entry's to the latest's, including empty ones.
@@ -50,8 +51,8 @@
 - The notice for an ended spill says to move that money by hand. But for a leftover spill from a
   yearly bill into another kind, or an overspending spill from another kind into a bill, it says to
   move only what the bill won't need, whether or not the spill ever moved money.
-- With a plan, if an ended spill's money would come out of a bill that has a cost, its notice says
-  instead to leave that money where it is, whatever the other envelope's kind.
+- With a plan, if an ended spill's money would come out of a category in which any bill has a cost,
+  its notice says instead to leave that money where it is, whatever the other envelope's kind.
 - With no months, the notices about overspending go by the opening balances, and say that a category
   "ends" overspent, whatever `current_month` is.
 - The notices come in this order: money that left a bill, overspent categories, bills that use

@@ -101,8 +101,9 @@ But a bill is never paid short. If it's paid in a skipped month with no earlier 
 gets what it lacks as its share. That can only be in the plan's first month, or in its second for a
 bill that was 11 months overdue.
 
-The plan doesn't check that your income covers it. If an ended spill would take money out of a bill
-that has a cost, [its notice](examples/plans/ended-spills.txt) says to leave that money where it is.
+The plan doesn't check that your income covers it. If an ended spill would take money out of a
+category in which any bill has a cost, [its notice](examples/plans/spill-through-category.txt) says
+to leave that money where it is.
 
 It's refused, with exit code 2, if there's no month to start in, it would pass 9999-12, no bill has
 a cost, or a `due` is more than 11 months before its start or more than 24 after it. So is `--skip`
@@ -190,8 +191,7 @@ Only tested, mostly on generated budgets against separate models:
 - That you're asked to check a `current_month` that may be mistyped.
 - The plan's list of bills, its monthly totals, and that its explanations are there and add up.
 - That no notice simply says to move a yearly bill's money into another kind of envelope, or, with a
-  plan, to move any out of a bill that has a cost. One may still say to move money out of a bill
-  with no cost, which can leave another in its category short.
+  plan, to move any out of a category that holds a bill with a cost.
 - The printed report, which is read back and compared with the saved budget, signs included.
 - The exit codes, and, in a simulation, that a crash leaves no half-written file.
 

@@ -157,13 +157,19 @@ fn overdue_bills(migration: Migration, start: YearMonth) -> List<Text> {
   notices
 }
 
+// The new app only has categories, so money that's taken for one envelope may be any other's.
+fn is_planned_money(migration: Migration, envelope: Size) -> Bool {
+  sharers = migration.grouping.members(migration.grouping.category_of[envelope])
+  sharers.any(bill => migration.budget.envelopes[bill].cost is not none)
+}
+
 fn advice_for(migration: Migration, spill: old_rules.Spill, has_plan: Bool) -> Text {
   (giver, receiver) = match spill.what {
     :leftover(_) => (spill.from, spill.into)
     :overspending => (spill.into, spill.from)
   }
 
-  if has_plan and migration.budget.envelopes[giver].cost is not none {
+  if has_plan and is_planned_money(migration, giver) {
     "The plan counts on that money, so leave it where it is."
   } else if drains_bill(migration, giver, receiver) {
     "That money is for a yearly bill, so move only what the bill won't need."
