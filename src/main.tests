@@ -189,6 +189,7 @@ test "each example of a plan prints its report" with scenarios {
     ("skip-due-month", "-n 1 --plan 4 --skip 12"),
     ("skip-first-month", "-n 2 --plan 3 --skip 7"),
     ("skip-after-the-end", "-n 2 --plan 1 --skip 12"),
+    ("skip-with-a-payment", "-n 1 --plan 2 --skip 12"),
   )
   with_tool(() => {
     write_file("bills.json", example("plans/{name}.json"))
