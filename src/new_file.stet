@@ -193,6 +193,7 @@ pub fn convert(
   claim if succeeds { promises.bills_are_ready(file, result) }
   claim if succeeds { promises.points_out_overdue_bills(file, result) }
   claim if succeeds { promises.skips_its_month(file, result) }
+  claim if succeeds { promises.explains_skipped_months(file, result) }
   claim if succeeds { promises.plan_plays_in_new_app(result) }
 
   claim if succeeds {

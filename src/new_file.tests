@@ -504,9 +504,11 @@ data Saver {
   extra: Int = 0,
   share: Int = 0,
   spent: Int = 0,
+  was_skipped: Bool = false,
 }
 
 fn Saver.play(edit self, month: Int, skip: Int?) {
+  @was_skipped = skip == (month - 1) % 12 + 1
   @extra = max(-@held, 0)
   @held += @extra
   due = @next_due else return
@@ -539,6 +541,13 @@ fn planned_sentences(bills: [Saver], reset: Int) -> List<Text> {
   if bills.size > 1 {
     shares = bills.map(bill => "{bill.name} {written(bill.share)}")
     sentences.push("The shares are {shares.join(" + ")}.")
+  }
+
+  for bill in bills.filter(each => each.was_skipped and each.share > 0) {
+    sentences.push(
+      "{bill.name} is paid this month and lacks {written(bill.share)}, so it gets that much though "
+        + "the month is skipped."
+    )
   }
 
   for bill in bills.filter(each => each.extra > 0) {
@@ -648,4 +657,26 @@ test "skipping a month changes no payment, and nothing outside the plan" (
   skipping = convert(sample.file(), limit, sample.length, skip)
   expect payments(skipping) == payments(plain)
   expect NewFile { ..skipping, plan: plain.plan } == plain
+}
+
+// Adds up what a planned line's sentences say that its bills get, less what was already taken.
+fn explained_allocation(line: PlannedLine) -> Money {
+  line.explanation.sum(sentence => {
+    figures = sentence.replace(",", "")
+      .words()
+      .filter_map(word => if word.contains(".") { Money.read(word) } else { none })
+    if sentence.contains(" so it gets that much ") { return figures.sum() }
+    if sentence.starts_with("The new app has already taken ") { -figures.sum() } else { Money(0) }
+  })
+}
+
+// Only the first two months can have a share though they're skipped, and a drawn month seldom is
+// one.
+test "every cent that a skipped month asks for is explained" (sample: PlanSample, limit: Limit) {
+  // The tests above check which plans are refused.
+  plain = convert(sample.file(), limit, 2) catch _ { return }
+  at = each(0, 1)
+  skip = (plain.plan else panic("a plan was asked for")).months[at].month.month
+  plan = convert(sample.file(), limit, 2, skip).plan else panic("a plan was asked for")
+  for line in plan.months[at].lines { expect line.allocation == explained_allocation(line) }
 }

@@ -329,6 +329,42 @@ pub spec fn skips_its_month(file: OldFile, saved: NewFile) -> Bool {
   }
 }
 
+pub spec fn explains_share(sentence: Str, bill: Str) -> Bool {
+  sentence.starts_with("{bill} is paid this month and lacks ")
+    and sentence.ends_with(", so it gets that much though the month is skipped.")
+}
+
+// Given a share for each envelope, each that's above zero has a sentence in its category's line.
+pub spec fn explains_shares(
+  file: OldFile,
+  saved: NewFile,
+  shares: [Money],
+  month: PlannedMonth,
+) -> Bool {
+  positions = bill_positions(saved)
+  shares.size == file.envelopes.size
+    and month.lines.size == positions.size
+    and every each, line in month.lines {
+      every at, bill in file.envelopes {
+        if shares[at] > 0 and lists(saved.categories[positions[each]], bill.name) {
+          any sentence in line.explanation { explains_share(sentence, bill.name) }
+        }
+      }
+    }
+}
+
+// The harm to rule out: a skipped month asks for money for a bill, and doesn't say why.
+pub spec fn explains_skipped_months(file: OldFile, saved: NewFile) -> Bool {
+  plan = saved.plan else return true
+  start = plan.months.first()?.month else return false
+  opening = old_history.held_after(file, months_of(saved))
+  every at, month in plan.months {
+    began = plan_rules.all_held(file.envelopes, opening, plan.skip, start, at)
+    shares = plan_rules.all_shares(file.envelopes, began, plan.skip, start, at)
+    if plan.skip == month.month.month { explains_shares(file, saved, shares, month) }
+  }
+}
+
 // Both plans have the same months, and each category pays the same in each of them.
 pub spec fn pay_the_same(first: Plan, second: Plan) -> Bool {
   first.months.size == second.months.size and every at, month in first.months {
