@@ -1,14 +1,7 @@
 # Notes
 
 ## Open questions about the spec
-1. **What should a bill get if it's paid in a skipped month, with no earlier month to save in?**
-   Say that the plan starts in December, with `--skip 12`, and Car is due then but lacks 300.00. The
-   ticket says that its share is 0.00, and that its payment can't change, so Car would be paid with
-   money that it doesn't have. That breaks rule 11, so we kept the rule: Car gets the 300.00 as its
-   share, though the month is skipped. The same goes for a bill that's overdue when such a plan
-   starts, and for one that's 11 months overdue, if its second payment, a month after its first,
-   falls in the skipped month. Would you rather have such a plan refused, or a notice about it? And
-   should that second payment be saved for in the first month?
+None.
 
 ## Rules that must always hold
 1. In every month, our envelopes plus our unassigned money come to the same total in both apps, to
@@ -32,7 +25,8 @@
     never becomes a purchase.
 13. Every planned allocation is zero or more, and its explanation adds up.
 14. Skipping a month changes no payment's month or amount, and nothing in the history.
-15. We're always told of a bill that falls due before the plan starts.
+15. We're always told of a bill that falls due before the plan starts, and why a skipped month has a
+    share.
 16. With a plan, we're never told to move money out of a category that holds a bill with a cost.
 
 ## Other rules
@@ -69,7 +63,10 @@
 - If `current_month` leaves months between the history and the plan, nothing is allocated or paid in
   them.
 - In the month that `--skip` names, each bill's share is 0.00, unless it's paid then and still lacks
-  something (question 1). No skipped month counts among the months left, even after the plan's end.
+  something. Such a plan isn't refused, and an overdue bill's second payment isn't saved for any
+  earlier. No skipped month counts among the months left, even after the plan's end.
+- What a bill "lacks" in a skipped month's explanation is its share. If it began overspent, its extra
+  has a sentence of its own.
 - The new app takes a shortfall from unassigned money at the start of the next month.
 - The new app accepts a negative allocation.
 - A negative opening balance is a shortfall, which the new app resets in the first month.

@@ -98,8 +98,8 @@ resets and payments are as usual.
     tmp/main examples/plans/skip-december.json --max-categories 1 --plan 5 --skip 12
 
 But a bill is never paid short. If it's paid in a skipped month with no earlier month to save in, it
-gets what it lacks as its share. That can only be in the plan's first month, or in its second for a
-bill that was 11 months overdue.
+gets what it lacks as its share, and [the report says so](examples/plans/skip-with-a-payment.txt).
+That can only be in the plan's first month, or in its second for a bill that was 11 months overdue.
 
 The plan doesn't check that your income covers it. If an ended spill would take money out of a
 category in which any bill has a cost, [its notice](examples/plans/spill-through-category.txt) says
@@ -172,6 +172,8 @@ Proved, for every plan:
 - Nothing is saved toward a bill's cost in a skipped month, unless the bill is paid that month and
   is short. Then it gets just what it lacks. That can only be in the plan's first month, or in its
   second if the bill was paid in the first too.
+- A bill that has a share in a skipped month is named in its category's saved explanation, in a
+  sentence that says why. The amount in that sentence is only tested.
 - Each category pays the same amounts in the same months, whether or not a month is skipped.
 - A plan changes none of the history's categories, months or purchases.
 
@@ -189,7 +191,8 @@ Only tested, mostly on generated budgets against separate models:
 - The words and figures in the explanations and the notices, and which categories a notice leads to.
 - That without a plan, doing as the notices say corrects the last month's overspending just once.
 - That you're asked to check a `current_month` that may be mistyped.
-- The plan's list of bills, its monthly totals, and that its explanations are there and add up.
+- The plan's list of bills, its monthly totals, and that its other explanations are there and that
+  they all add up.
 - That no notice simply says to move a yearly bill's money into another kind of envelope, or, with a
   plan, to move any out of a category that holds a bill with a cost.
 - The printed report, which is read back and compared with the saved budget, signs included.

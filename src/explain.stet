@@ -1,9 +1,11 @@
 // Says in plain sentences why each figure in the new budget differs from the old one's, and what
 // makes up each figure in the plan.
+import time
 import ./bill_plan
 import ./ledger { Money }
 import ./migration { Migration }
 import ./old_rules { Move }
+import ./promises
 import ./rewrite { Adjustment, Allocation, Month }
 
 pub fn amount(money: Money) -> Text { money.text().with_commas() }
@@ -98,14 +100,51 @@ pub fn line(migration: Migration, month: Month, at: Size) -> List<Text> {
     + outcome(migration, members, month.old_activity.spent, month.old_month.closing.held)
 }
 
-// Explains one category's figures for a planned month. It's empty if they're just one bill's share.
+// Each of the category's bills has a sentence, if its share is above zero.
+pub spec fn cover_shares(
+  migration: Migration,
+  shares: [Money],
+  category: Int,
+  sentences: [Text],
+) -> Bool {
+  every bill, home in migration.grouping.category_of {
+    if home == category and shares.get(bill) is some(share) and share > 0 {
+      any sentence in sentences {
+        promises.explains_share(sentence, migration.budget.envelopes[bill].name)
+      }
+    }
+  }
+}
+
+// A skipped month has a share only for a bill that would otherwise be paid short.
+fn skipped_shares(migration: Migration, shares: [Money], category: Size) -> List<Text> {
+  claim cover_shares(migration, shares, category, result)
+
+  migration.grouping.members(category).filter(bill => shares[bill] > 0).map(bill => {
+    "{migration.envelope_name(bill)} is paid this month and lacks {amount(shares[bill])}"
+      + ", so it gets that much though the month is skipped."
+  })
+}
+
+// Explains one category's figures for a planned month. It's empty if they're just one bill's share,
+// in a month that isn't skipped.
 pub fn planned_line(
   migration: Migration,
   month: bill_plan.Month,
   planned: bill_plan.Line,
+  skip: time.Month?,
 ) -> List<Text> {
+  claim if skip == month.month.month {
+    cover_shares(migration, month.shares, planned.category, result)
+  }
+
   members = migration.grouping.members(planned.category)
-  var changes = members.filter(bill => month.extras[bill] > 0).map(bill => {
+  var changes = List<Text>()
+  if skip == month.month.month {
+    changes += skipped_shares(migration, month.shares, planned.category)
+  }
+
+  changes += members.filter(bill => month.extras[bill] > 0).map(bill => {
     "{migration.envelope_name(bill)} began {amount(month.extras[bill])} overspent, so it gets that "
       + "much extra."
   })

@@ -128,15 +128,19 @@ fn purchase_entry(migration: Migration, purchase: old_budget.Purchase) -> Purcha
   }
 }
 
-fn planned_month_entry(migration: Migration, month: bill_plan.Month) -> PlannedMonth {
-  claim shows_planned(result, migration, month)
+fn planned_month_entry(
+  migration: Migration,
+  month: bill_plan.Month,
+  skip: time.Month?,
+) -> PlannedMonth {
+  claim shows_planned(result, migration, month, skip)
 
   lines = month.lines.map(line => PlannedLine {
     category: migration.names[line.category],
     allocation: line.allocation,
     spent: line.spent,
     balance: line.balance,
-    explanation: explain.planned_line(migration, month, line),
+    explanation: explain.planned_line(migration, month, line, skip),
   })
 
   PlannedMonth {
@@ -160,7 +164,7 @@ fn plan_entry(migration: Migration, plan: bill_plan.Plan) -> Plan {
   Plan {
     skip: plan.skip,
     bills,
-    months: plan.months.map(month => planned_month_entry(migration, month)),
+    months: plan.months.map(month => planned_month_entry(migration, month, plan.skip)),
   }
 }
 

@@ -4,8 +4,14 @@ part of new_file
 
 import ../plan_rules
 
-// A saved month has the figures of the one that was planned.
-spec fn shows_planned(entry: PlannedMonth, moved: Migration, month: bill_plan.Month) -> Bool {
+// A saved month has the figures of the one that was planned, and explains its shares if it's
+// skipped.
+spec fn shows_planned(
+  entry: PlannedMonth,
+  moved: Migration,
+  month: bill_plan.Month,
+  skip: time.Month?,
+) -> Bool {
   entry.month == month.month
     and entry.lines.size == month.lines.size
     and every at, line in entry.lines {
@@ -13,13 +19,16 @@ spec fn shows_planned(entry: PlannedMonth, moved: Migration, month: bill_plan.Mo
       moved.names.get(planned.category) == line.category
         and (line.allocation, line.spent, line.balance)
           == (planned.allocation, planned.spent, planned.balance)
+        and if skip == month.month.month {
+          explain.cover_shares(moved, month.shares, planned.category, line.explanation)
+        }
     }
 }
 
 spec fn shows_plan(entry: Plan, moved: Migration, plan: bill_plan.Plan) -> Bool {
   entry.skip == plan.skip
     and entry.months.size == plan.months.size
-    and every at, month in entry.months { shows_planned(month, moved, plan.months[at]) }
+    and every at, month in entry.months { shows_planned(month, moved, plan.months[at], plan.skip) }
 }
 
 spec fn held_before(plan: bill_plan.Plan, at: Int) -> [Money] {
@@ -69,7 +78,7 @@ proof fn planned_month_is_right(
   require plan.opening == old_history.held_after(file, promises.months_of(saved))
   require plan.opening.size == file.envelopes.size
   require bill_plan.is_run(moved.grouping, plan.opening, plan.skip, start, plan.months)
-  require 0 <= at < plan.months.size, shows_planned(entry, moved, plan.months[at])
+  require 0 <= at < plan.months.size, shows_planned(entry, moved, plan.months[at], plan.skip)
   claim promises.plans_month(file, saved, plan.skip, start, at, entry)
 
   month = plan.months[at]
@@ -95,6 +104,58 @@ proof fn planned_month_is_right(
     part_is_share(category, moved, line.category, month.shares)
     part_is_share(category, moved, line.category, month.spent)
     part_is_share(category, moved, line.category, month.held)
+  }
+}
+
+proof fn shares_are_explained(
+  file: OldFile,
+  moved: Migration,
+  plan: bill_plan.Plan,
+  saved: NewFile,
+  start: time.YearMonth,
+  at: Int,
+  entry: PlannedMonth,
+) {
+  require file.envelopes == moved.budget.envelopes, describes_all(saved.categories, moved)
+  require bill_plan.is_run(moved.grouping, plan.opening, plan.skip, start, plan.months)
+  require 0 <= at < plan.months.size, shows_planned(entry, moved, plan.months[at], plan.skip)
+  claim if plan.skip == entry.month.month {
+    promises.explains_shares(file, saved, plan.months[at].shares, entry)
+  }
+
+  month = plan.months[at]
+  positions_agree(moved, saved)
+  prove bill_plan.follows_rules(moved.grouping, held_before(plan, at), plan.skip, start, at, month)
+  prove every each, line in month.lines {
+    line.category == promises.bill_positions(saved)[each]
+      and describes(saved.categories[line.category], moved, line.category)
+  }
+}
+
+proof fn skipped_months_are_explained(
+  file: OldFile,
+  moved: Migration,
+  plan: bill_plan.Plan,
+  saved: NewFile,
+) {
+  require file.envelopes == moved.budget.envelopes, describes_all(saved.categories, moved)
+  require plan.opening == old_history.held_after(file, promises.months_of(saved))
+  require plan.opening.size == file.envelopes.size, bill_plan.is_plan_for(moved, plan)
+  require saved.plan is some(shown) and shows_plan(shown, moved, plan)
+  claim promises.explains_skipped_months(file, saved)
+
+  entry = saved.plan else return
+  start = plan.months[0].month
+  prove entry.months[0].month == start
+  prove every at, month in entry.months {
+    began = plan_rules.all_held(file.envelopes, plan.opening, plan.skip, start, at)
+    plan.months[at].shares == plan_rules.all_shares(file.envelopes, began, plan.skip, start, at)
+      and if plan.skip == month.month.month {
+        promises.explains_shares(file, saved, plan.months[at].shares, month)
+      }
+  } by {
+    bills_agree(moved, plan, start, at)
+    shares_are_explained(file, moved, plan, saved, start, at, month)
   }
 }
 
@@ -187,6 +248,7 @@ proof fn plan_is_right(file: OldFile, moved: Migration, plan: bill_plan.Plan, sa
   claim promises.follows_plan_rules(file, saved)
   claim promises.bills_are_ready(file, saved)
   claim promises.skips_its_month(file, saved)
+  claim promises.explains_skipped_months(file, saved)
   claim promises.plan_plays_in_new_app(saved)
 
   entry = saved.plan else return
@@ -203,6 +265,8 @@ proof fn plan_is_right(file: OldFile, moved: Migration, plan: bill_plan.Plan, sa
   } by {
     planned_month_plays(moved, plan, saved, entry, at)
   }
+
+  skipped_months_are_explained(file, moved, plan, saved)
 
   // A bill is ready by the rules alone, whatever it began with and whichever category it's in.
   prove every at in 0..plan.months.size {
