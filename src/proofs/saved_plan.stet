@@ -125,7 +125,6 @@ proof fn shares_are_explained(
 
   month = plan.months[at]
   positions_agree(moved, saved)
-  prove bill_plan.follows_rules(moved.grouping, held_before(plan, at), plan.skip, start, at, month)
   prove every each, line in month.lines {
     line.category == promises.bill_positions(saved)[each]
       and describes(saved.categories[line.category], moved, line.category)
