@@ -80,6 +80,13 @@ expect_plan '20,000.00 240,000.00 0.00'
 "$PROGRAM" old.json --max-categories 500 --plan 120 --skip 12 --out new.json > report.txt
 expect_plan '0.00 240,000.00 0.00' 10
 
+# The same bills, all overdue, so that they're paid in a first month that's skipped.
+sed 's/2026-12/2025-12/g' old.json > overdue.json
+"$PROGRAM" overdue.json --max-categories 500 --plan 120 --skip 1 --out new.json > report.txt
+expect_plan '21,800.00 240,000.00 0.00' 10
+[ "$(grep -c 'is due in 2025-12, but the plan only pays it in 2026-01' new.json)" = 2000 ]
+[ "$(grep -c 'is paid this month and lacks 120.00' new.json)" = 2000 ]
+
 # The latest plan that dates allow, with the most money that a file may hold.
 cat > old.json <<'END'
 {"current_month": "9990-01", "envelopes": [{"name": "Tax", "kind": "yearly_bill",
