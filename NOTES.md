@@ -65,8 +65,8 @@ None.
 - In the month that `--skip` names, each bill's share is 0.00, unless it's paid then and still lacks
   something. Such a plan isn't refused, and an overdue bill's second payment isn't saved for any
   earlier. No skipped month counts among the months left, even after the plan's end.
-- What a bill "lacks" in a skipped month's explanation is its share. If it began overspent, its extra
-  has a sentence of its own.
+- What a bill "lacks" in a skipped month's explanation is its share. If it began overspent, its
+  extra has a sentence of its own.
 - The new app takes a shortfall from unassigned money at the start of the next month.
 - The new app accepts a negative allocation.
 - A negative opening balance is a shortfall, which the new app resets in the first month.

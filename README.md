@@ -40,8 +40,8 @@ the final notice says so if a spill moved money between two categories in the la
 
 If the history's last month isn't over, you can still cover its overspending by hand. So
 [the notice](examples/mid-month/overspent-so-far.txt) for an overspent category says to allocate
-less next month by only what you haven't covered. Months that you've allocated ahead are worked out
-as if you move nothing by hand.
+less next month by only what you haven't covered, unless a plan allows for it. Months that you've
+allocated ahead are worked out as if you move nothing by hand.
 
 A mistyped `current_month` changes which spills run. So if the budget has a spill and a history, and
 `current_month` is neither the last entry's month nor the next,
@@ -189,7 +189,8 @@ Only tested, mostly on generated budgets against separate models:
 - Which envelopes are combined to fit the limit, that no more are than it needs, and the names that
   are made up for them.
 - The words and figures in the explanations and the notices, and which categories a notice leads to.
-- That without a plan, doing as the notices say corrects the last month's overspending just once.
+- That without a plan, doing as the notices say corrects a category that ends the history overspent
+  just once.
 - That you're asked to check a `current_month` that may be mistyped.
 - The plan's list of bills, its monthly totals, and that its other explanations are there and that
   they all add up.

@@ -1,5 +1,8 @@
 # Reviews
 
+The owner has since decided on every point below. Points 1, 2, 3, 8, 9 and 11 now get a notice, an
+explanation or other advice, as README.md describes, and the rest need no change.
+
 ## 2027-01-09, at 6769853: no bug found
 
 ### What was tried

@@ -120,6 +120,7 @@ pub spec fn cover_shares(
 fn skipped_shares(migration: Migration, shares: [Money], category: Size) -> List<Text> {
   claim cover_shares(migration, shares, category, result)
 
+  // The proof needs the sentence's ending to be in one piece.
   migration.grouping.members(category).filter(bill => shares[bill] > 0).map(bill => {
     "{migration.envelope_name(bill)} is paid this month and lacks {amount(shares[bill])}"
       + ", so it gets that much though the month is skipped."

@@ -215,8 +215,8 @@ fn doubtful_current_month(migration: Migration) -> List<Text> {
   if migration.budget.spills.is_empty() or 0 <= last.months_until(current) <= 1 { return [] }
 
   [
-    "The last entry is in {last}, but current_month is {current}. Check both, since spills run only "
-      + "before current_month.",
+    "The last entry is in {last}, but current_month is {current}. Check both, since spills run "
+      + "only before current_month.",
   ]
 }
 
