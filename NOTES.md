@@ -1,8 +1,5 @@
 # Notes
 
-## Open questions about the spec
-None.
-
 ## Rules that must always hold
 1. In every month, our envelopes plus our unassigned money come to the same total in both apps, to
    the cent.
@@ -12,22 +9,19 @@ None.
 4. Money for a yearly bill is never merged into an everyday envelope. The new budget tells its
    categories apart by name, so no two of them have the same one.
 5. The new budget has no more categories than the new app allows.
-6. Every figure that changed is explained, and the explanation adds up.
+6. Every figure that changed is explained, and so is any share in a skipped month. Every explanation
+   adds up, in the history and in the plan, and no planned allocation is below zero.
 7. Our old budget's file is never changed, and we never get half of a new one.
 8. No spill moves money in a month that isn't over.
-9. We're never told simply to move a yearly bill's money into another kind of envelope.
-10. A bill that ends below zero, and so uses another bill's money, is always pointed out.
-    Overspending that spilled from one bill into another needs no notice, since the plan makes it
-    up.
+9. We're never told simply to move a yearly bill's money into another kind of envelope. With a plan,
+   we're never told to move any money out of a category that holds a bill with a cost.
+10. We're always told of a bill that ends below zero and so uses another bill's money, and of one
+    that falls due before the plan starts.
 11. If we follow the plan in the new app, each bill has its whole cost when it's paid, without using
     any other bill's money.
 12. A plan changes none of the history's categories, months or purchases, and a planned payment
-    never becomes a purchase.
-13. Every planned allocation is zero or more, and its explanation adds up.
-14. Skipping a month changes no payment's month or amount, and nothing in the history.
-15. We're always told of a bill that falls due before the plan starts, and why a skipped month has a
-    share.
-16. With a plan, we're never told to move money out of a category that holds a bill with a cost.
+    never becomes a purchase. Skipping a month changes none of those either, nor any payment's month
+    or amount.
 
 ## Other rules
 - The history covers every month from the earliest entry's to the latest's, including empty ones.
