@@ -40,6 +40,42 @@ test "the example's report is printed, whether or not it's saved" with scenarios
   })
 }
 
+// A budget in examples/, and the report there that these options print for it.
+data Example { budget: Text, options: Text, report: Text }
+
+fn shown(name: Str, options: Str, report: Str? = none) -> Example {
+  Example { budget: example("{name}.json"), options, report: example("{report else name}.txt") }
+}
+
+test "each of the other examples prints its report" with scenarios {
+  Example { budget, options, report } = each(
+    shown("mid-month/year-too-early", "-n 2"),
+    shown("mid-month/year-too-late", "-n 2"),
+    shown("mid-month/overspent-so-far", "-n 2"),
+    shown("mid-month/overspent-last-month", "-n 3"),
+    shown("plans/one-bill", "-n 2 --plan 4"),
+    shown("plans/shared-category", "-n 1 --plan 3"),
+    shown("plans/overspent", "-n 3 --plan 2"),
+    shown("plans/due-now", "-n 3 --plan 2"),
+    shown("plans/late-start", "-n 1 --plan 2"),
+    shown("plans/allocated-ahead", "-n 2 --plan 1"),
+    shown("plans/just-paid", "-n 2 --plan 1"),
+    shown("plans/no-plan", "-n 2"),
+    shown("plans/ended-spills", "-n 4 --plan 1"),
+    shown("plans/ended-spills", "-n 4", report: "plans/ended-spills-no-plan"),
+    shown("plans/spill-through-category", "-n 2 --plan 2"),
+    shown("plans/skip-december", "-n 1 --plan 5 --skip 12"),
+    shown("plans/skip-due-month", "-n 1 --plan 4 --skip 12"),
+    shown("plans/skip-first-month", "-n 2 --plan 3 --skip 7"),
+    shown("plans/skip-after-the-end", "-n 2 --plan 1 --skip 12"),
+    shown("plans/skip-with-a-payment", "-n 1 --plan 2 --skip 12"),
+  )
+  with_tool(() => {
+    write_file("example.json", budget)
+    expect run_command("example.json {options}") == CommandResult { stdout: report }
+  })
+}
+
 test "a budget with no history has only its categories" with scenarios {
   with_tool(() => {
     write_file("empty.json", `{"envelopes": [], "opening_unassigned": 1234.5}`)
@@ -84,20 +120,6 @@ test "from the current month on, nothing spills, but a shortfall is still reset"
     "The last entry is in 2026-04, but current_month is 2026-03. Check both, since spills run only "
       + "before current_month.",
   ]
-}
-
-test "each example with a current month prints its report" with scenarios {
-  (name, options) = each(
-    ("year-too-early", "-n 2"),
-    ("year-too-late", "-n 2"),
-    ("overspent-so-far", "-n 2"),
-    ("overspent-last-month", "-n 3"),
-  )
-  with_tool(() => {
-    write_file("moving.json", example("mid-month/{name}.json"))
-    expect run_command("moving.json {options}")
-      == CommandResult { stdout: example("mid-month/{name}.txt") }
-  })
 }
 
 test "a budget that can't fit is refused, and nothing is saved" with scenarios {
@@ -170,39 +192,6 @@ test "a mistyped year is refused, with no report and nothing saved" with scenari
         + "check the dates. If the gap is real, bridge it with entries of 0.00",
     )
     expect read_file("new.json") is none
-  })
-}
-
-test "each example of a plan prints its report" with scenarios {
-  (name, options) = each(
-    ("one-bill", "-n 2 --plan 4"),
-    ("shared-category", "-n 1 --plan 3"),
-    ("overspent", "-n 3 --plan 2"),
-    ("due-now", "-n 3 --plan 2"),
-    ("late-start", "-n 1 --plan 2"),
-    ("allocated-ahead", "-n 2 --plan 1"),
-    ("just-paid", "-n 2 --plan 1"),
-    ("no-plan", "-n 2"),
-    ("ended-spills", "-n 4 --plan 1"),
-    ("spill-through-category", "-n 2 --plan 2"),
-    ("skip-december", "-n 1 --plan 5 --skip 12"),
-    ("skip-due-month", "-n 1 --plan 4 --skip 12"),
-    ("skip-first-month", "-n 2 --plan 3 --skip 7"),
-    ("skip-after-the-end", "-n 2 --plan 1 --skip 12"),
-    ("skip-with-a-payment", "-n 1 --plan 2 --skip 12"),
-  )
-  with_tool(() => {
-    write_file("bills.json", example("plans/{name}.json"))
-    expect run_command("bills.json {options}")
-      == CommandResult { stdout: example("plans/{name}.txt") }
-  })
-}
-
-test "without a plan, a bill's cost doesn't change the advice for an ended spill" with scenarios {
-  with_tool(() => {
-    write_file("bills.json", example("plans/ended-spills.json"))
-    expect run_command("bills.json -n 4")
-      == CommandResult { stdout: example("plans/ended-spills-no-plan.txt") }
   })
 }
 
