@@ -49,10 +49,14 @@ fn shown(name: Str, options: Str, report: Str? = none) -> Example {
 
 test "each of the other examples prints its report" with scenarios {
   Example { budget, options, report } = each(
+    shown("history/name-taken", "-n 3"),
+    shown("history/changes-cancel", "-n 3"),
+    shown("history/money-left-a-bill", "-n 3"),
     shown("mid-month/year-too-early", "-n 2"),
     shown("mid-month/year-too-late", "-n 2"),
     shown("mid-month/overspent-so-far", "-n 2"),
     shown("mid-month/overspent-last-month", "-n 3"),
+    shown("mid-month/empty-month-before", "-n 3"),
     shown("plans/one-bill", "-n 2 --plan 4"),
     shown("plans/shared-category", "-n 1 --plan 3"),
     shown("plans/overspent", "-n 3 --plan 2"),
@@ -69,6 +73,7 @@ test "each of the other examples prints its report" with scenarios {
     shown("plans/skip-first-month", "-n 2 --plan 3 --skip 7"),
     shown("plans/skip-after-the-end", "-n 2 --plan 1 --skip 12"),
     shown("plans/skip-with-a-payment", "-n 1 --plan 2 --skip 12"),
+    shown("plans/skip-second-month", "-n 1 --plan 3 --skip 11 --skip 12"),
   )
   with_tool(() => {
     write_file("example.json", budget)
@@ -136,6 +141,36 @@ test "a budget that can't fit is refused, and nothing is saved" with scenarios {
         + "everyday spending",
     )
     expect read_file("new.json") is none
+  })
+}
+
+const three_kinds = `{"envelopes": [{"name": "Food", "kind": "everyday"}, `
+  + `{"name": "Holiday", "kind": "savings"}, {"name": "Tax", "kind": "yearly_bill"}]}`
+
+test "a budget that can't fit is refused for that, even if its plan would be too" with scenarios {
+  with_tool(() => {
+    write_file("old.json", three_kinds)
+    expect run_command("old.json -n 3 --plan 12").exit_code == 2
+    expect run_command("old.json -n 2 --plan 12") == refusal(
+      1,
+      "this budget needs at least 3 categories, and the limit is 2: different kinds of money are "
+        + "never combined, and a category that you named is left as it is",
+    )
+  })
+}
+
+test "a bill can't join everyday money by spelling its name another way" with scenarios {
+  with_tool(() => {
+    write_file(
+      "old.json",
+      `{"envelopes": [{"name": "Food", "kind": "everyday"}, `
+        + `{"name": "Tax", "kind": "yearly_bill", "opening": 900, "category": "food"}]}`,
+    )
+    expect run_command("old.json -n 5") == refusal(
+      1,
+      `"Tax" is for yearly bills, so it can't share the category "food" with money for everyday `
+        + "spending",
+    )
   })
 }
 
@@ -327,10 +362,12 @@ test "an earlier new budget is replaced by a run that succeeds, and by no other"
 }
 
 test "the old budget is never written over" with scenarios {
+  (budget, options): (Str, Str) = each((pension, "-n 5 -o"), (three_kinds, "-n 3 --out"))
   with_tool(() => {
-    expect run_command("old.json -n 5 -o ./old.json")
+    write_file("old.json", budget)
+    expect run_command("old.json {options} ./old.json")
       == refusal(2, "--out names the old budget, so choose another file")
-    expect read_file("old.json") == pension
+    expect read_file("old.json") == budget
   })
 }
 
