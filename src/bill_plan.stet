@@ -10,6 +10,9 @@ import ./plan_rules
 // How many months a plan has.
 pub type Length = Int where 1 <= it <= 120
 
+// The plan that the household asks for. It may name a month of the year to `skip`.
+pub data Request { length: Length, skip: time.Month? = none }
+
 // A category's figures for one month. `reset` is the shortfall that the new app has cleared.
 pub data Line { category: Size, reset: Money, allocation: Money, spent: Money, balance: Money }
 
@@ -241,11 +244,14 @@ fn plan_month(
   Month { month, extras, shares, spent, held, lines }
 }
 
-pub fn make(migration: Migration, length: Length, skip: time.Month? = none) -> Plan {
+pub fn make(migration: Migration, request: Request) -> Plan {
   claim if succeeds {
-    result.months.size == length and result.skip == skip and is_plan_for(migration, result)
+    result.months.size == request.length and result.skip == request.skip
   }
 
+  claim if succeeds { is_plan_for(migration, result) }
+
+  Request { length, skip } = request
   start = first_month(migration.budget)
   last = start.plus_months(length - 1) else fail Refusal.past_last_month
   check_bills(migration.budget.envelopes, start)

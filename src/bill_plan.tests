@@ -17,7 +17,7 @@ fn budget(envelope: Envelope, last: Str? = none, current: Str? = none) -> Migrat
 }
 
 fn from_april(envelope: Envelope, length: Length, skip: time.Month? = none) -> Plan {
-  make(budget(envelope, last: "2026-03"), length, skip)
+  make(budget(envelope, last: "2026-03"), Request { length, skip })
 }
 
 fn Plan.dates(self) -> List<Text> { @months.map(month => "{month.month}") }
@@ -35,7 +35,8 @@ test "a plan starts after the history, or in the current month if that's later" 
     ("2026-12", "2027-02", "2027-02"),
     (none, "2026-05", "2026-05"),
   )
-  expect make(budget(tax(0, 900, "2027-01"), last, current), 1).dates() == [start]
+  expect make(budget(tax(0, 900, "2027-01"), last, current), Request { length: 1 }).dates()
+    == [start]
 }
 
 test "a share is what's lacking over the months left, rounded up" {
@@ -74,15 +75,15 @@ test "a due month may be 11 months before the start or 24 after it, and no more"
 }
 
 test "a plan needs a month to start in, and a bill with a cost" {
-  expect make(budget(tax(0, 900, "2026-04")), 1) fails :no_start
+  expect make(budget(tax(0, 900, "2026-04")), Request { length: 1 }) fails :no_start
   expect from_april(Envelope { name: "TV", kind: :yearly_bill, category: none }, 1) fails :no_costs
 }
 
 test "a plan may reach 9999-12, and save for a bill beyond it, but can't pass it" {
   bill = tax(0, 1200, "9999-11")
-  expect make(budget(bill, last: "9999-10"), 2).shares() == [1200, 100]
-  expect make(budget(bill, last: "9999-10"), 3) fails :past_last_month
-  expect make(budget(bill, last: "9999-12"), 1) fails :past_last_month
+  expect make(budget(bill, last: "9999-10"), Request { length: 2 }).shares() == [1200, 100]
+  expect make(budget(bill, last: "9999-10"), Request { length: 3 }) fails :past_last_month
+  expect make(budget(bill, last: "9999-12"), Request { length: 1 }) fails :past_last_month
 }
 
 test "a skipped month has no share, and the other months make up for it" {
@@ -95,7 +96,9 @@ test "no skipped month counts among those left, even after the plan's end" {
   bill = tax(0, 5060, "2028-04")
   expect from_april(bill, 1, skip: each(5, 12, 3)).shares() == [220]
   expect from_april(bill, 2, skip: 4).shares() == [0, 230]
-  expect make(budget(tax(0, 1100, "9999-11"), last: "9999-10"), 2, skip: 1).shares() == [1100, 100]
+  expect make(budget(tax(0, 1100, "9999-11"), last: "9999-10"), Request { length: 2, skip: 1 })
+      .shares()
+    == [1100, 100]
 }
 
 test "a bill that's due in a skipped month is ready the month before, and paid on time" {

@@ -35,6 +35,10 @@ Options is cli.Cli {
   skip as "--skip M"
 }
 
+fn Options.plan_request(self) -> bill_plan.Request? {
+  bill_plan.Request { length: try @plan, skip: @skip }
+}
+
 table Trouble  | exit_code: u8 {
   does_not_fit | 1
   bad_input    | 2
@@ -48,14 +52,13 @@ fn failure(trouble: Trouble, message: Str) -> Failure { Failure { trouble, messa
 fn convert(
   source: [u8],
   max_categories: Int,
-  plan_length: bill_plan.Length? = none,
-  skip: time.Month? = none,
+  request: bill_plan.Request? = none,
 ) -> new_file.NewFile {
   claim if succeeds {
-    new_file.convert(old_file.parse(source), max_categories, plan_length, skip) == result
+    new_file.convert(old_file.parse(source), max_categories, request) == result
   }
 
-  new_file.convert(old_file.parse(source), max_categories, plan_length, skip) catch e {
+  new_file.convert(old_file.parse(source), max_categories, request) catch e {
     fail match e {
       json.Error(error) => failure(:bad_input, "the old budget can't be read: {error}")
       Flaw(flaw) => failure(:bad_input, flaw.message())
@@ -90,15 +93,15 @@ fn save(out: Path, old_budget: Path, contents: Str) {
 
 fn run(options: Options) {
   // What's saved is the conversion of the file that was named, and it goes where it was asked to.
-  claim before convert(source, limit, plan_length, skip) {
+  claim before convert(source, limit, request) {
     limit == options.max_categories
-      and plan_length == options.plan
-      and skip == options.skip
+      and request?.length == options.plan
+      and request?.skip == options.skip
       and any io.read(_, _) returned bytes { bytes == source }
   }
 
   claim before save(_, _, contents) {
-    any convert(_, _, _, _) returned new_budget {
+    any convert(_, _, _) returned new_budget {
       any new_file.NewFile.encode(encoded) returned text {
         encoded == new_budget and text == contents
       }
@@ -113,7 +116,7 @@ fn run(options: Options) {
   claim if succeeds and options.out is not none { save returned _ }
 
   source = io.read(options.old_budget.path()) catch e { fail failure(:bad_input, "{e}") }
-  new_budget = convert(source, options.max_categories, options.plan, options.skip)
+  new_budget = convert(source, options.max_categories, options.plan_request())
   if options.out is some(out) {
     save(out.path(), options.old_budget.path(), new_budget.encode())
   }

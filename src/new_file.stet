@@ -1,7 +1,7 @@
 // The new budget's history and plan, as they're saved. README.md describes each field.
 import json { Json }
 import time
-import ./bill_plan
+import ./bill_plan { Request }
 import ./explain
 import ./grouping
 import ./ledger { Money }
@@ -168,12 +168,7 @@ fn plan_entry(migration: Migration, plan: bill_plan.Plan) -> Plan {
   }
 }
 
-pub fn convert(
-  file: OldFile,
-  max_categories: Int,
-  plan_length: bill_plan.Length? = none,
-  skip: time.Month? = none,
-) -> NewFile {
+pub fn convert(file: OldFile, max_categories: Int, request: Request? = none) -> NewFile {
   claim if succeeds { result.categories.size <= max_categories }
   claim if succeeds { promises.names_differ(result) }
   claim if succeeds { promises.places_each_envelope(file, result) }
@@ -191,8 +186,8 @@ pub fn convert(
   claim if succeeds { promises.leaves_open_months_alone(file, result) }
   claim if succeeds { promises.points_out_short_bills(file, result) }
   claim if succeeds { promises.explains_changes(result) }
-  claim if succeeds { result.plan?.months.size == plan_length }
-  claim if succeeds and plan_length is not none { result.plan?.skip == skip }
+  claim if succeeds { result.plan?.months.size == request?.length }
+  claim if succeeds { result.plan?.skip == request?.skip }
   claim if succeeds { promises.follows_plan_rules(file, result) }
   claim if succeeds { promises.bills_are_ready(file, result) }
   claim if succeeds { promises.points_out_overdue_bills(file, result) }
@@ -212,7 +207,7 @@ pub fn convert(
   }
 
   moved = migration.migrate(file, max_categories)
-  plan = plan_length.map(length => bill_plan.make(moved, length, skip))
+  plan = request.map(asked => bill_plan.make(moved, asked))
   spec source = moved
   saved = NewFile {
     opening_unassigned: moved.history.new_opening.unassigned,
@@ -245,14 +240,9 @@ pub fn convert(
 }
 
 // A plan changes nothing in the history, and adds no purchase to it.
-pub proof fn plan_leaves_history_alone(
-  file: OldFile,
-  limit: Int,
-  length: bill_plan.Length,
-  skip: time.Month?,
-) {
-  claim if convert(file, limit, length, skip) succeeds and convert(file, limit) succeeds {
-    planned = convert(file, limit, length, skip)
+pub proof fn plan_leaves_history_alone(file: OldFile, limit: Int, request: Request) {
+  claim if convert(file, limit, request) succeeds and convert(file, limit) succeeds {
+    planned = convert(file, limit, request)
     unplanned = convert(file, limit)
     planned.categories == unplanned.categories
       and planned.months == unplanned.months
@@ -261,15 +251,11 @@ pub proof fn plan_leaves_history_alone(
 }
 
 // Skipping a month changes no payment's month or amount.
-pub proof fn skip_leaves_payments_alone(
-  file: OldFile,
-  limit: Int,
-  length: bill_plan.Length,
-  skip: time.Month,
-) {
-  claim if convert(file, limit, length, skip) succeeds and convert(file, limit, length) succeeds {
-    convert(file, limit, length, skip).plan is some(skipping)
-      and convert(file, limit, length).plan is some(plain)
+pub proof fn skip_leaves_payments_alone(file: OldFile, limit: Int, request: Request) {
+  spec no_skip = Request { ..request, skip: none }
+  claim if convert(file, limit, request) succeeds and convert(file, limit, no_skip) succeeds {
+    convert(file, limit, request).plan is some(skipping)
+      and convert(file, limit, no_skip).plan is some(plain)
       and promises.pay_the_same(skipping, plain)
   }
 }

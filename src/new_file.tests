@@ -1,6 +1,6 @@
 // Checks the saved file against a slow model of both apps. The model works in cents, by name, from
 // the entries in the two files, and calls none of the program's code.
-import ./bill_plan { Refusal }
+import ./bill_plan { Refusal, Request }
 import ./grouping { MixedKinds }
 import ./old_file { Envelope, Name, Spilled }
 import ./planner { TooFewCategories }
@@ -583,7 +583,8 @@ fn check_planned_line(edit new_app: App, line: PlannedLine, bills: [Saver]) {
   expect line.explanation == planned_sentences(bills, reset)
 }
 
-fn check_plan(file: OldFile, saved: NewFile, start: Int, length: Int, skip: Int?) {
+fn check_plan(file: OldFile, saved: NewFile, start: Int, request: Request) {
+  Request { length, skip } = request
   var old_app = open_old_app(file), new_app = open_new_app(saved)
   for month in saved.months {
     _ = play_old_month(edit old_app, file, month.month)
@@ -627,19 +628,19 @@ test "the saved plan, followed in a model of the new app, matches a model of eac
   unplanned = convert(file, limit) catch _ { return }
   expect unplanned.plan is none
 
-  skip = each(none, sample.skip)
+  request = Request { length: sample.length, skip: each(none, sample.skip) }
   after_history = unplanned.months.map(month => month_number(month.month) + 1)
   starts = after_history + [file.current_month].filter_map(month => month.map(month_number))
   waits = file.envelopes.filter_map(bill => month_number(try bill.due) - (try starts.max()))
   if waits.is_empty() or not waits.all(wait => -11 <= wait <= 24) {
-    expect convert(file, limit, sample.length, skip) fails Refusal(_)
+    expect convert(file, limit, request) fails Refusal(_)
     return
   }
 
-  saved = json.decode_strict<NewFile>(convert(file, limit, sample.length, skip).encode())
+  saved = json.decode_strict<NewFile>(convert(file, limit, request).encode())
   expect NewFile { ..saved, plan: none, notices: unplanned.notices } == unplanned
   check_months(file, saved)
-  check_plan(file, saved, starts.max() else panic("a bill has a wait"), sample.length, skip)
+  check_plan(file, saved, starts.max() else panic("a bill has a wait"), request)
 }
 
 fn payments(saved: NewFile) -> List<(time.YearMonth, List<Money>)> {
@@ -653,8 +654,8 @@ test "skipping a month changes no payment, and nothing outside the plan" (
   skip: time.Month,
 ) {
   // The test above checks which plans are refused.
-  plain = convert(sample.file(), limit, sample.length) catch _ { return }
-  skipping = convert(sample.file(), limit, sample.length, skip)
+  plain = convert(sample.file(), limit, Request { length: sample.length }) catch _ { return }
+  skipping = convert(sample.file(), limit, Request { length: sample.length, skip })
   expect payments(skipping) == payments(plain)
   expect NewFile { ..skipping, plan: plain.plan } == plain
 }
@@ -674,9 +675,10 @@ fn explained_allocation(line: PlannedLine) -> Money {
 // one.
 test "every cent that a skipped month asks for is explained" (sample: PlanSample, limit: Limit) {
   // The tests above check which plans are refused.
-  plain = convert(sample.file(), limit, 2) catch _ { return }
+  plain = convert(sample.file(), limit, Request { length: 2 }) catch _ { return }
   at = each(0, 1)
   skip = (plain.plan else panic("a plan was asked for")).months[at].month.month
-  plan = convert(sample.file(), limit, 2, skip).plan else panic("a plan was asked for")
+  plan = convert(sample.file(), limit, Request { length: 2, skip }).plan
+    else panic("a plan was asked for")
   for line in plan.months[at].lines { expect line.allocation == explained_allocation(line) }
 }

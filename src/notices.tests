@@ -1,4 +1,5 @@
 import time { YearMonth }
+import ./bill_plan { Request }
 import ./ledger { Money }
 import ./new_file
 import ./old_file { Allocation, Envelope, OldFile, Spill, Spilled }
@@ -287,7 +288,8 @@ test "no notice says to move money out of a category that the plan pays from" (
   limit: Limit,
 ) {
   // The tests of new_file check which plans are refused.
-  saved = new_file.convert(with_every_spill(sample.file()), limit, 25) catch _ { return }
+  file = with_every_spill(sample.file())
+  saved = new_file.convert(file, limit, Request { length: 25 }) catch _ { return }
   plan = saved.plan else panic("a plan was asked for")
   payments = plan.months.flat_map(month => month.lines.filter(line => line.spent > 0))
   for notice in saved.notices {
@@ -303,7 +305,7 @@ test "with a plan, money is to be left alone just if its category has a bill wit
 ) {
   // The tests of new_file check which plans are refused.
   file = if each(false, true) { with_every_spill(sample.file()) } else { sample.file() }
-  saved = new_file.convert(file, limit, 1) catch _ { return }
+  saved = new_file.convert(file, limit, Request { length: 1 }) catch _ { return }
   plan = saved.plan else panic("a plan was asked for")
   unplanned = new_file.convert(file, limit)
   were = unplanned.notices.filter(notice => notice.contains(" will no longer spill "))

@@ -1,4 +1,5 @@
 import time
+import ./bill_plan { Request }
 import ./ledger { Money }
 import ./old_file
 import ./samples { Limit, PlanSample, Sample }
@@ -96,11 +97,10 @@ test "the report has every figure and sentence of the saved budget" (sample: Sam
 }
 
 test "it has those of a plan too" (sample: PlanSample, limit: Limit) {
-  // The tests of new_file check which plans are refused.
-  saved = new_file.convert(sample.file(), limit, sample.length, each(none, sample.skip)) catch _ {
-    return
-  }
+  request = Request { length: sample.length, skip: each(none, sample.skip) }
 
+  // The tests of new_file check which plans are refused.
+  saved = new_file.convert(sample.file(), limit, request) catch _ { return }
   expect read_back(render(saved)) == contents(saved)
 }
 
