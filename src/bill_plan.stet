@@ -13,12 +13,18 @@ pub type Length = Int where 1 <= it <= 120
 // The plan that the household asks for. It may name a month of the year to `skip`.
 pub data Request { length: Length, skip: time.Month? = none }
 
+// When a plan starts, and the month of each year in which it puts nothing aside.
+pub data Calendar { start: YearMonth, skip: time.Month? }
+
+pub fn Calendar.skips(self, month: YearMonth) -> Bool { @skip == month.month }
+
 // A category's figures for one month. `reset` is the shortfall that the new app has cleared.
 pub data Line { category: Size, reset: Money, allocation: Money, spent: Money, balance: Money }
 
 // Each list of amounts has one for each envelope. One that isn't a yearly bill is left as it was.
 pub data Month {
   month: YearMonth,
+  is_skipped: Bool,
   extras: List<Money>,  // what brings an overspent bill back to zero
   shares: List<Money>,  // what's saved toward its cost
   spent: List<Money>,
@@ -26,9 +32,8 @@ pub data Month {
   lines: List<Line>,  // one for each category of yearly bills
 }
 
-// `opening` is what each envelope ended the history with, and `skip` is the month of the year in
-// which nothing is put aside.
-pub data Plan { opening: List<Money>, skip: time.Month?, months: List<Month> }
+// `opening` is what each envelope ended the history with.
+pub data Plan { calendar: Calendar, opening: List<Money>, months: List<Month> }
 
 pub spec fn bill_positions(grouping: Grouping) -> [Int] {
   range_list(0, grouping.categories.size).filter(at => grouping.categories[at].kind == :yearly_bill)
@@ -50,12 +55,13 @@ pub spec fn adds_up(line: Line, homes: [Size], opening: [Money], month: Month) -
 pub spec fn follows_rules(
   grouping: Grouping,
   opening: [Money],
-  skip: time.Month?,
-  start: YearMonth,
+  calendar: Calendar,
   at: Int,
   month: Month,
 ) -> Bool {
+  Calendar { start, skip } = calendar
   start.months_until(month.month) == at
+    and month.is_skipped == (skip == month.month.month)
     and opening.size == grouping.envelopes.size
     and month.held.size == opening.size
     and month.extras == plan_rules.all_extras(grouping.envelopes, opening)
@@ -73,29 +79,22 @@ pub spec fn follows_rules(
 pub spec fn is_run(
   grouping: Grouping,
   opening: [Money],
-  skip: time.Month?,
-  start: YearMonth,
+  calendar: Calendar,
   months: [Month],
 ) -> Bool {
   every at, month in months {
-    follows_rules(
-      grouping,
-      if at == 0 { opening } else { months[at - 1].held },
-      skip,
-      start,
-      at,
-      month,
-    )
+    began = if at == 0 { opening } else { months[at - 1].held }
+    follows_rules(grouping, began, calendar, at, month)
   }
 }
 
 pub spec fn is_plan_for(migration: Migration, plan: Plan) -> Bool {
-  start = plan.months.first()?.month else return false
   budget = migration.budget
-  plan_rules.is_start(start, budget.periods.last()?.month, budget.current_month)
+  plan.months.first()?.month == plan.calendar.start
+    and plan_rules.is_start(plan.calendar.start, budget.periods.last()?.month, budget.current_month)
     and plan.opening
       == (migration.history.months.last()?.old_month.closing else budget.opening).held
-    and is_run(migration.grouping, plan.opening, plan.skip, start, plan.months)
+    and is_run(migration.grouping, plan.opening, plan.calendar, plan.months)
 }
 
 // A due month that's further than this from the plan's start is taken for a mistake.
@@ -144,59 +143,58 @@ fn check_bills(envelopes: [Envelope], start: YearMonth) {
 
 // Counts this month and the one that the bill is next paid in, so it's 1 in a month when it's paid.
 // It's a count since the next payment may come after 9999-12.
-fn months_left(due: YearMonth, start: YearMonth, month: YearMonth) -> Int {
-  proved require start <= month
-  claim result == plan_rules.months_left(due, start, start.months_until(month))
-  claim (result == 1) == plan_rules.is_paid(due, start, start.months_until(month))
+fn Calendar.months_left(self, due: YearMonth, month: YearMonth) -> Int {
+  proved require @start <= month
+  claim result == plan_rules.months_left(due, @start, @start.months_until(month))
+  claim (result == 1) == plan_rules.is_paid(due, @start, @start.months_until(month))
 
   wait = month.months_until(due)
   if wait >= 0 { return wait + 1 }
-  if month == start { 1 } else { wait.floor_mod(12) + 1 }
+  if month == @start { 1 } else { wait.floor_mod(12) + 1 }
 }
 
 // How many of the `count` months from this one on aren't skipped.
-fn saving_months(skip: time.Month?, month: YearMonth, count: Int) -> Int {
-  skipped = skip else return count
+fn Calendar.saving_months(self, month: YearMonth, count: Int) -> Int {
+  skipped = @skip else return count
   wait = (skipped - month.month).floor_mod(12)
   count - (count - wait).ceil_div(12)
 }
 
-proof fn saving_months_agree(skip: time.Month?, start: YearMonth, month: YearMonth, count: Int) {
-  require start <= month, count >= 0
-  claim saving_months(skip, month, count)
-    == plan_rules.saving_months(skip, start, start.months_until(month), count)
+proof fn saving_months_agree(calendar: Calendar, month: YearMonth, count: Int) {
+  spec at = calendar.start.months_until(month)
+
+  require calendar.start <= month, count >= 0
+
+  claim calendar.saving_months(month, count)
+    == plan_rules.saving_months(calendar.skip, calendar.start, at, count)
+
   decreases count
 
-  if count > 0 { saving_months_agree(skip, start, month, count - 1) }
+  if count > 0 { saving_months_agree(calendar, month, count - 1) }
 }
 
 data Step { extra: Money, share: Money, spent: Money }
 
 // One month of an envelope that begins it with `held`.
-fn step(
-  envelope: Envelope,
-  held: Money,
-  skip: time.Month?,
-  start: YearMonth,
-  month: YearMonth,
-) -> Step {
-  proved require start <= month
+fn step(envelope: Envelope, held: Money, calendar: Calendar, month: YearMonth) -> Step {
+  spec at = calendar.start.months_until(month)
+  proved require calendar.start <= month
   claim result.extra == plan_rules.extra(envelope, held)
-  claim result.share == plan_rules.share(envelope, held, skip, start, start.months_until(month))
-  claim result.spent == plan_rules.payment(envelope, start, start.months_until(month))
+  claim result.share == plan_rules.share(envelope, held, calendar.skip, calendar.start, at)
+  claim result.spent == plan_rules.payment(envelope, calendar.start, at)
 
   extra: Money = if envelope.kind == :yearly_bill and held < 0 { -held } else { 0 }
   (some(cost), some(due)) = (envelope.cost, envelope.due)
     else return Step { extra, share: 0, spent: 0 }
 
-  left = months_left(due, start, month)
+  left = calendar.months_left(due, month)
   lacking = max(Money(cost) - (held + extra), 0)
 
   // A bill can't be paid short, so it gets all that it still lacks, even in a skipped month.
   if left == 1 { return Step { extra, share: lacking, spent: cost } }
-  if skip == month.month { return Step { extra, share: 0, spent: 0 } }
-  proof saving_months_agree(skip, start, month, left)
-  share = Money.units(lacking.units.ceil_div(saving_months(skip, month, left)))
+  if calendar.skips(month) { return Step { extra, share: 0, spent: 0 } }
+  proof saving_months_agree(calendar, month, left)
+  share = Money.units(lacking.units.ceil_div(calendar.saving_months(month, left)))
   Step { extra, share, spent: 0 }
 }
 
@@ -211,20 +209,12 @@ fn bill_categories(grouping: Grouping) -> List<Size> {
   positions
 }
 
-fn plan_month(
-  grouping: Grouping,
-  opening: [Money],
-  skip: time.Month?,
-  start: YearMonth,
-  month: YearMonth,
-) -> Month {
-  proved require start <= month and opening.size == grouping.envelopes.size
-  claim follows_rules(grouping, opening, skip, start, start.months_until(month), result)
+fn plan_month(grouping: Grouping, opening: [Money], calendar: Calendar, month: YearMonth) -> Month {
+  proved require calendar.start <= month and opening.size == grouping.envelopes.size
+  claim follows_rules(grouping, opening, calendar, calendar.start.months_until(month), result)
 
-  steps = List.filled_by(
-    opening.size,
-    at => step(grouping.envelopes[at], opening[at], skip, start, month),
-  )
+  steps =
+    List.filled_by(opening.size, at => step(grouping.envelopes[at], opening[at], calendar, month))
   extras = steps.map(each => each.extra)
   shares = steps.map(each => each.share)
   spent = steps.map(each => each.spent)
@@ -241,32 +231,32 @@ fn plan_month(
     Line { category, reset, allocation, spent: all_spent[category], balance: ended[category] }
   })
 
-  Month { month, extras, shares, spent, held, lines }
+  Month { month, is_skipped: calendar.skips(month), extras, shares, spent, held, lines }
 }
 
 pub fn make(migration: Migration, request: Request) -> Plan {
   claim if succeeds {
-    result.months.size == request.length and result.skip == request.skip
+    result.months.size == request.length and result.calendar.skip == request.skip
   }
 
   claim if succeeds { is_plan_for(migration, result) }
 
-  Request { length, skip } = request
   start = first_month(migration.budget)
-  last = start.plus_months(length - 1) else fail Refusal.past_last_month
+  last = start.plus_months(request.length - 1) else fail Refusal.past_last_month
   check_bills(migration.budget.envelopes, start)
 
+  calendar = Calendar { start, skip: request.skip }
   closing = migration.history.months.last()?.old_month.closing else migration.budget.opening
   dates = start.through(last)
-  prove dates.size == start.months_until(last) + 1 == length
+  prove dates.size == start.months_until(last) + 1 == request.length
   prove every at, month in dates { start.months_until(month) == at }
   var months = List<Month>()
   for at, month in dates {
-    invariant months.size == at and is_run(migration.grouping, closing.held, skip, start, months)
+    invariant months.size == at and is_run(migration.grouping, closing.held, calendar, months)
 
     opening = months.last()?.held else closing.held
-    months.push(plan_month(migration.grouping, opening, skip, start, month))
+    months.push(plan_month(migration.grouping, opening, calendar, month))
   }
 
-  Plan { opening: closing.held, skip, months }
+  Plan { calendar, opening: closing.held, months }
 }

@@ -1,6 +1,5 @@
 // Says in plain sentences why each figure in the new budget differs from the old one's, and what
 // makes up each figure in the plan.
-import time
 import ./bill_plan
 import ./ledger { Money }
 import ./migration { Migration }
@@ -133,15 +132,14 @@ pub fn planned_line(
   migration: Migration,
   month: bill_plan.Month,
   planned: bill_plan.Line,
-  skip: time.Month?,
 ) -> List<Text> {
-  claim if skip == month.month.month {
+  claim if month.is_skipped {
     cover_shares(migration, month.shares, planned.category, result)
   }
 
   members = migration.grouping.members(planned.category)
   var changes = List<Text>()
-  if skip == month.month.month {
+  if month.is_skipped {
     changes += skipped_shares(migration, month.shares, planned.category)
   }
 

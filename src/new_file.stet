@@ -69,6 +69,11 @@ pub data PlannedMonth {
 
 pub data Plan { skip: time.Month?, bills: List<Bill>, months: List<PlannedMonth> }
 
+// The file gives `skip` just once, so a saved month has no `is_skipped` of its own.
+pub fn Plan.skips(self, month: PlannedMonth) -> Bool {
+  bill_plan.Calendar { start: @months[0].month, skip: @skip }.skips(month.month)
+}
+
 pub data NewFile {
   opening_unassigned: Money,
   categories: List<Category>,
@@ -128,19 +133,15 @@ fn purchase_entry(migration: Migration, purchase: old_budget.Purchase) -> Purcha
   }
 }
 
-fn planned_month_entry(
-  migration: Migration,
-  month: bill_plan.Month,
-  skip: time.Month?,
-) -> PlannedMonth {
-  claim shows_planned(result, migration, month, skip)
+fn planned_month_entry(migration: Migration, month: bill_plan.Month) -> PlannedMonth {
+  claim shows_planned(result, migration, month)
 
   lines = month.lines.map(line => PlannedLine {
     category: migration.names[line.category],
     allocation: line.allocation,
     spent: line.spent,
     balance: line.balance,
-    explanation: explain.planned_line(migration, month, line, skip),
+    explanation: explain.planned_line(migration, month, line),
   })
 
   PlannedMonth {
@@ -162,9 +163,9 @@ fn plan_entry(migration: Migration, plan: bill_plan.Plan) -> Plan {
   }
 
   Plan {
-    skip: plan.skip,
+    skip: plan.calendar.skip,
     bills,
-    months: plan.months.map(month => planned_month_entry(migration, month, plan.skip)),
+    months: plan.months.map(month => planned_month_entry(migration, month)),
   }
 }
 
@@ -216,7 +217,7 @@ pub fn convert(file: OldFile, max_categories: Int, request: Request? = none) -> 
     income: moved.budget.income,
     purchases: moved.budget.purchases.map(purchase => purchase_entry(moved, purchase)),
     plan: plan.map(made => plan_entry(moved, made)),
-    notices: notices.list(moved, plan_start: plan?.months[0].month),
+    notices: notices.list(moved, plan_start: plan?.calendar.start),
   }
 
   proof categories_are_right(file, source, saved)

@@ -1,5 +1,4 @@
 // Lays out the new budget and its explanations for reading or printing.
-import time
 import unicode
 import unicode/wrapping
 import ./explain { amount }
@@ -62,7 +61,7 @@ fn bills_section(bills: [Bill]) -> Text {
   heading("The plan for yearly bills") + unicode.format_table(rows, [:left, :left, :right, :right])
 }
 
-fn planned_section(month: PlannedMonth, skip: time.Month?) -> Text {
+fn planned_section(month: PlannedMonth, is_skipped: Bool) -> Text {
   var rows: List<List<Text>> = [["Category", "Allocation", "Spent", "Balance"]]
   for line in month.lines {
     rows.push([line.category, amount(line.allocation), amount(line.spent), amount(line.balance)])
@@ -70,7 +69,7 @@ fn planned_section(month: PlannedMonth, skip: time.Month?) -> Text {
 
   totals = [month.total_allocation, month.total_spent, month.total_balance]
   rows.push(["Total"] + totals.map(figure => amount(figure)))
-  aside = if skip == month.month.month { " (skipped)" } else { "" }
+  aside = if is_skipped { " (skipped)" } else { "" }
   heading("{month.month}, planned{aside}")
     + unicode.format_table(rows, [:left, :right, :right, :right])
     + month.lines.map(line => explanation(line.category, line.explanation)).join("")
@@ -83,7 +82,7 @@ pub fn render(budget: NewFile) -> Text {
 
   if budget.plan is some(plan) {
     sections.push(bills_section(plan.bills))
-    for month in plan.months { sections.push(planned_section(month, plan.skip)) }
+    for month in plan.months { sections.push(planned_section(month, plan.skips(month))) }
   }
 
   if not budget.notices.is_empty() {

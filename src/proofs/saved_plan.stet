@@ -6,12 +6,7 @@ import ../plan_rules
 
 // A saved month has the figures of the one that was planned, and explains its shares if it's
 // skipped.
-spec fn shows_planned(
-  entry: PlannedMonth,
-  moved: Migration,
-  month: bill_plan.Month,
-  skip: time.Month?,
-) -> Bool {
+spec fn shows_planned(entry: PlannedMonth, moved: Migration, month: bill_plan.Month) -> Bool {
   entry.month == month.month
     and entry.lines.size == month.lines.size
     and every at, line in entry.lines {
@@ -19,30 +14,31 @@ spec fn shows_planned(
       moved.names.get(planned.category) == line.category
         and (line.allocation, line.spent, line.balance)
           == (planned.allocation, planned.spent, planned.balance)
-        and if skip == month.month.month {
+        and if month.is_skipped {
           explain.cover_shares(moved, month.shares, planned.category, line.explanation)
         }
     }
 }
 
 spec fn shows_plan(entry: Plan, moved: Migration, plan: bill_plan.Plan) -> Bool {
-  entry.skip == plan.skip
+  entry.skip == plan.calendar.skip
     and entry.months.size == plan.months.size
-    and every at, month in entry.months { shows_planned(month, moved, plan.months[at], plan.skip) }
+    and every at, month in entry.months { shows_planned(month, moved, plan.months[at]) }
 }
 
 spec fn held_before(plan: bill_plan.Plan, at: Int) -> [Money] {
   plan.months.get(at - 1)?.held else plan.opening
 }
 
-proof fn bills_agree(moved: Migration, plan: bill_plan.Plan, start: time.YearMonth, at: Int) {
-  require bill_plan.is_run(moved.grouping, plan.opening, plan.skip, start, plan.months)
+proof fn bills_agree(moved: Migration, plan: bill_plan.Plan, at: Int) {
+  require bill_plan.is_run(moved.grouping, plan.opening, plan.calendar, plan.months)
   require plan.opening.size == moved.budget.envelopes.size, 0 <= at <= plan.months.size
-  claim held_before(plan, at)
-    == plan_rules.all_held(moved.budget.envelopes, plan.opening, plan.skip, start, at)
+  claim held_before(plan, at) == plan_rules.all_held(
+    moved.budget.envelopes, plan.opening, plan.calendar.skip, plan.calendar.start, at,
+  )
   decreases at
 
-  if at > 0 { bills_agree(moved, plan, start, at - 1) }
+  if at > 0 { bills_agree(moved, plan, at - 1) }
 }
 
 proof fn positions_agree(moved: Migration, saved: NewFile) {
@@ -70,28 +66,28 @@ proof fn planned_month_is_right(
   moved: Migration,
   plan: bill_plan.Plan,
   saved: NewFile,
-  start: time.YearMonth,
   at: Int,
   entry: PlannedMonth,
 ) {
   require file.envelopes == moved.budget.envelopes, describes_all(saved.categories, moved)
   require plan.opening == old_history.held_after(file, promises.months_of(saved))
   require plan.opening.size == file.envelopes.size
-  require bill_plan.is_run(moved.grouping, plan.opening, plan.skip, start, plan.months)
-  require 0 <= at < plan.months.size, shows_planned(entry, moved, plan.months[at], plan.skip)
-  claim promises.plans_month(file, saved, plan.skip, start, at, entry)
+  require bill_plan.is_run(moved.grouping, plan.opening, plan.calendar, plan.months)
+  require 0 <= at < plan.months.size, shows_planned(entry, moved, plan.months[at])
+  claim promises.plans_month(file, saved, plan.calendar.skip, plan.calendar.start, at, entry)
 
+  bill_plan.Calendar { start, skip } = plan.calendar
   month = plan.months[at]
   positions_agree(moved, saved)
-  bills_agree(moved, plan, start, at)
-  bills_agree(moved, plan, start, at + 1)
-  prove bill_plan.follows_rules(moved.grouping, held_before(plan, at), plan.skip, start, at, month)
+  bills_agree(moved, plan, at)
+  bills_agree(moved, plan, at + 1)
+  prove bill_plan.follows_rules(moved.grouping, held_before(plan, at), plan.calendar, at, month)
   prove every each, line in month.lines {
     line.category < saved.categories.size
       and promises.plans_category(
         file.envelopes,
         plan.opening,
-        plan.skip,
+        skip,
         start,
         at,
         saved.categories[line.category],
@@ -112,14 +108,13 @@ proof fn shares_are_explained(
   moved: Migration,
   plan: bill_plan.Plan,
   saved: NewFile,
-  start: time.YearMonth,
   at: Int,
   entry: PlannedMonth,
 ) {
   require file.envelopes == moved.budget.envelopes, describes_all(saved.categories, moved)
-  require bill_plan.is_run(moved.grouping, plan.opening, plan.skip, start, plan.months)
-  require 0 <= at < plan.months.size, shows_planned(entry, moved, plan.months[at], plan.skip)
-  claim if plan.skip == entry.month.month {
+  require bill_plan.is_run(moved.grouping, plan.opening, plan.calendar, plan.months)
+  require 0 <= at < plan.months.size, shows_planned(entry, moved, plan.months[at])
+  claim if plan.calendar.skip == entry.month.month {
     promises.explains_shares(file, saved, plan.months[at].shares, entry)
   }
 
@@ -144,17 +139,17 @@ proof fn skipped_months_are_explained(
   claim promises.explains_skipped_months(file, saved)
 
   entry = saved.plan else return
-  start = plan.months[0].month
+  bill_plan.Calendar { start, skip } = plan.calendar
   prove entry.months[0].month == start
   prove every at, month in entry.months {
-    began = plan_rules.all_held(file.envelopes, plan.opening, plan.skip, start, at)
-    plan.months[at].shares == plan_rules.all_shares(file.envelopes, began, plan.skip, start, at)
-      and if plan.skip == month.month.month {
+    began = plan_rules.all_held(file.envelopes, plan.opening, skip, start, at)
+    plan.months[at].shares == plan_rules.all_shares(file.envelopes, began, skip, start, at)
+      and if skip == month.month.month {
         promises.explains_shares(file, saved, plan.months[at].shares, month)
       }
   } by {
-    bills_agree(moved, plan, start, at)
-    shares_are_explained(file, moved, plan, saved, start, at, month)
+    bills_agree(moved, plan, at)
+    shares_are_explained(file, moved, plan, saved, at, month)
   }
 }
 
@@ -163,13 +158,12 @@ proof fn skipped_months_are_explained(
 proof fn line_plays(
   groups: grouping.Grouping,
   opening: [Money],
-  skip: time.Month?,
-  start: time.YearMonth,
+  calendar: bill_plan.Calendar,
   at: Int,
   month: bill_plan.Month,
   line: bill_plan.Line,
 ) {
-  require bill_plan.follows_rules(groups, opening, skip, start, at, month), at >= 0
+  require bill_plan.follows_rules(groups, opening, calendar, at, month), at >= 0
   require bill_plan.adds_up(line, groups.category_of, opening, month)
   require groups.categories.get(line.category)?.kind == :yearly_bill
   claim line.balance
@@ -221,12 +215,11 @@ proof fn planned_month_plays(
     0 <= at < plan.months.size
   claim promises.plays_planned_month(saved, entry.months, at)
 
-  start = plan.months[0].month
   month = plan.months[at]
   opening = held_before(plan, at)
   positions_agree(moved, saved)
   history_ends_with(moved, saved, plan.opening)
-  prove bill_plan.follows_rules(moved.grouping, opening, plan.skip, start, at, month)
+  prove bill_plan.follows_rules(moved.grouping, opening, plan.calendar, at, month)
   prove every line in month.lines {
     line.balance
         == max(grouping.share(moved.grouping.category_of, opening, line.category), 0)
@@ -235,7 +228,7 @@ proof fn planned_month_plays(
       and line.allocation >= 0
       and line.balance >= 0
   } by {
-    line_plays(moved.grouping, opening, plan.skip, start, at, month, line)
+    line_plays(moved.grouping, opening, plan.calendar, at, month, line)
   }
 }
 
@@ -251,12 +244,12 @@ proof fn plan_is_right(file: OldFile, moved: Migration, plan: bill_plan.Plan, sa
   claim promises.plan_plays_in_new_app(saved)
 
   entry = saved.plan else return
-  start = plan.months[0].month
+  bill_plan.Calendar { start, skip } = plan.calendar
   plan_opens_right(file, moved, plan, saved)
   prove every at, month in entry.months {
-    promises.plans_month(file, saved, plan.skip, start, at, month)
+    promises.plans_month(file, saved, skip, start, at, month)
   } by {
-    planned_month_is_right(file, moved, plan, saved, start, at, month)
+    planned_month_is_right(file, moved, plan, saved, at, month)
   }
 
   prove every at in 0..plan.months.size {
@@ -271,20 +264,20 @@ proof fn plan_is_right(file: OldFile, moved: Migration, plan: bill_plan.Plan, sa
   prove every at in 0..plan.months.size {
     every each, bill in file.envelopes {
       if bill.kind == :yearly_bill {
-        plan_rules.pays_its_way(bill, plan.opening[each], plan.skip, start, at)
+        plan_rules.pays_its_way(bill, plan.opening[each], skip, start, at)
       }
     }
   } by {
     if bill.kind == :yearly_bill {
-      plan_rules.bill_is_ready(bill, plan.opening[each], plan.skip, start, at)
+      plan_rules.bill_is_ready(bill, plan.opening[each], skip, start, at)
     }
   }
 
   prove every at in 0..plan.months.size {
     every each, bill in file.envelopes {
-      plan_rules.respects_skip(bill, plan.opening[each], plan.skip, start, at)
+      plan_rules.respects_skip(bill, plan.opening[each], skip, start, at)
     }
   } by {
-    plan_rules.skip_is_respected(bill, plan.opening[each], plan.skip, start, at)
+    plan_rules.skip_is_respected(bill, plan.opening[each], skip, start, at)
   }
 }
