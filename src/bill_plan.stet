@@ -32,8 +32,20 @@ pub data Month {
   lines: List<Line>,  // one for each category of yearly bills
 }
 
-// `opening` is what each envelope ended the history with.
-pub data Plan { calendar: Calendar, opening: List<Money>, months: List<Month> }
+pub data Plan {
+  calendar: Calendar,
+  opening: List<Money>,  // what each envelope ended the history with
+  months: List<Month>,
+  categories: Set<Size>,  // those that it has lines for
+  payers: Set<Size>,      // those of them in which a bill has a cost
+}
+
+// The plan allocates to this category, and makes up for any shortfall that the new app resets.
+pub fn Plan.allows_for(self, category: Size) -> Bool { @categories.has(category) }
+
+// The plan pays a bill from this category. The new app only has categories, so money that's taken
+// for any of its envelopes may be that bill's.
+pub fn Plan.counts_on(self, category: Size) -> Bool { @payers.has(category) }
 
 pub spec fn bill_positions(grouping: Grouping) -> [Int] {
   range_list(0, grouping.categories.size).filter(at => grouping.categories[at].kind == :yearly_bill)
@@ -209,6 +221,15 @@ fn bill_categories(grouping: Grouping) -> List<Size> {
   positions
 }
 
+fn paying_categories(grouping: Grouping) -> Set<Size> {
+  var categories = Set<Size>()
+  for at, envelope in grouping.envelopes {
+    if envelope.cost is not none { categories.add(grouping.category_of[at]) }
+  }
+
+  categories
+}
+
 fn plan_month(grouping: Grouping, opening: [Money], calendar: Calendar, month: YearMonth) -> Month {
   proved require calendar.start <= month and opening.size == grouping.envelopes.size
   claim follows_rules(grouping, opening, calendar, calendar.start.months_until(month), result)
@@ -258,5 +279,11 @@ pub fn make(migration: Migration, request: Request) -> Plan {
     months.push(plan_month(migration.grouping, opening, calendar, month))
   }
 
-  Plan { calendar, opening: closing.held, months }
+  Plan {
+    calendar,
+    opening: closing.held,
+    months,
+    categories: Set.of(bill_categories(migration.grouping)),
+    payers: paying_categories(migration.grouping),
+  }
 }

@@ -217,7 +217,7 @@ pub fn convert(file: OldFile, max_categories: Int, request: Request? = none) -> 
     income: moved.budget.income,
     purchases: moved.budget.purchases.map(purchase => purchase_entry(moved, purchase)),
     plan: plan.map(made => plan_entry(moved, made)),
-    notices: notices.list(moved, plan_start: plan?.calendar.start),
+    notices: notices.list(moved, plan),
   }
 
   proof categories_are_right(file, source, saved)

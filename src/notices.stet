@@ -1,5 +1,6 @@
 // What the household should know before it carries on in the new app.
 import time { YearMonth }
+import ./bill_plan { Plan }
 import ./explain { amount }
 import ./ledger { Money }
 import ./migration { Migration }
@@ -38,13 +39,11 @@ fn moves_out_of_bills(migration: Migration) -> List<Text> {
   })
 }
 
-fn reset_notice(migration: Migration, category: Size, held: Money, has_plan: Bool) -> Text {
+fn reset_notice(migration: Migration, category: Size, held: Money, plan: Plan?) -> Text {
   name = migration.names[category]
   reset = "{name} ends {amount(-held)} overspent. Next month the new app will take that from "
     + "unassigned money"
-  if has_plan and migration.grouping.categories[category].kind == :yearly_bill {
-    return "{reset}, and the plan allows for that."
-  }
+  if plan?.allows_for(category) == true { return "{reset}, and the plan allows for that." }
 
   // Until the month is over they may still cover it, as the notice of an ended spill tells them to.
   if migration.history.months.last()?.month is some(last) and not migration.budget.is_over(last) {
@@ -57,13 +56,11 @@ fn reset_notice(migration: Migration, category: Size, held: Money, has_plan: Boo
 }
 
 // The history ends before the month in which the new app will reset these.
-fn coming_resets(migration: Migration, has_plan: Bool) -> List<Text> {
+fn coming_resets(migration: Migration, plan: Plan?) -> List<Text> {
   closing = migration.history.months.last()?.new_closing else migration.history.new_opening
   var notices = List<Text>()
   for category, held in closing.held {
-    if held < 0 {
-      notices.push(reset_notice(migration, category, held, has_plan))
-    }
+    if held < 0 { notices.push(reset_notice(migration, category, held, plan)) }
   }
 
   notices
@@ -157,19 +154,13 @@ fn overdue_bills(migration: Migration, start: YearMonth) -> List<Text> {
   notices
 }
 
-// The new app only has categories, so money that's taken for one envelope may be any other's.
-fn is_planned_money(migration: Migration, envelope: Size) -> Bool {
-  sharers = migration.grouping.members(migration.grouping.category_of[envelope])
-  sharers.any(bill => migration.budget.envelopes[bill].cost is not none)
-}
-
-fn advice_for(migration: Migration, spill: old_rules.Spill, has_plan: Bool) -> Text {
+fn advice_for(migration: Migration, spill: old_rules.Spill, plan: Plan?) -> Text {
   (giver, receiver) = match spill.what {
     :leftover(_) => (spill.from, spill.into)
     :overspending => (spill.into, spill.from)
   }
 
-  if has_plan and is_planned_money(migration, giver) {
+  if plan?.counts_on(migration.grouping.category_of[giver]) == true {
     "The plan counts on that money, so leave it where it is."
   } else if drains_bill(migration, giver, receiver) {
     "That money is for a yearly bill, so move only what the bill won't need."
@@ -178,7 +169,7 @@ fn advice_for(migration: Migration, spill: old_rules.Spill, has_plan: Bool) -> T
   }
 }
 
-fn ended_spills(migration: Migration, has_plan: Bool) -> List<Text> {
+fn ended_spills(migration: Migration, plan: Plan?) -> List<Text> {
   category_of = migration.grouping.category_of
   migration.budget.spills.filter_map(spill => {
     if category_of[spill.from] == category_of[spill.into] { return none }
@@ -189,7 +180,7 @@ fn ended_spills(migration: Migration, has_plan: Bool) -> List<Text> {
     }
 
     "{what} in {place(migration, spill.from)} will no longer spill into "
-      + "{place(migration, spill.into)}. {advice_for(migration, spill, has_plan)}"
+      + "{place(migration, spill.into)}. {advice_for(migration, spill, plan)}"
   })
 }
 
@@ -220,25 +211,23 @@ fn doubtful_current_month(migration: Migration) -> List<Text> {
   ]
 }
 
-// `plan_start` is the plan's first month, if there's a plan.
-pub fn list(migration: Migration, plan_start: YearMonth? = none) -> List<Text> {
+pub fn list(migration: Migration, plan: Plan? = none) -> List<Text> {
   claim cover_short_bills(migration, result, migration.budget.envelopes.size)
-  claim if plan_start is some(start) {
+  claim if plan?.calendar.start is some(start) {
     cover_overdue_bills(migration, start, result, migration.budget.envelopes.size)
   }
 
-  has_plan = plan_start is not none
-  about_plan: List<Text> = if plan_start is some(start) {
+  about_plan: List<Text> = if plan?.calendar.start is some(start) {
     unplanned_bills(migration) + overdue_bills(migration, start)
   } else {
     []
   }
 
   moves_out_of_bills(migration)
-    + coming_resets(migration, has_plan)
+    + coming_resets(migration, plan)
     + hidden_shortfalls(migration)
     + about_plan
-    + ended_spills(migration, has_plan)
+    + ended_spills(migration, plan)
     + month_taken_as_over(migration)
     + doubtful_current_month(migration)
 }
