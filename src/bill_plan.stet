@@ -104,8 +104,7 @@ pub spec fn is_plan_for(migration: Migration, plan: Plan) -> Bool {
   budget = migration.budget
   plan.months.first()?.month == plan.calendar.start
     and plan_rules.is_start(plan.calendar.start, budget.periods.last()?.month, budget.current_month)
-    and plan.opening
-      == (migration.history.months.last()?.old_month.closing else budget.opening).held
+    and plan.opening == migration.old_closing().held
     and is_run(migration.grouping, plan.opening, plan.calendar, plan.months)
 }
 
@@ -267,7 +266,7 @@ pub fn make(migration: Migration, request: Request) -> Plan {
   check_bills(migration.budget.envelopes, start)
 
   calendar = Calendar { start, skip: request.skip }
-  closing = migration.history.months.last()?.old_month.closing else migration.budget.opening
+  closing = migration.old_closing()
   dates = start.through(last)
   prove dates.size == start.months_until(last) + 1 == request.length
   prove every at, month in dates { start.months_until(month) == at }

@@ -50,3 +50,13 @@ pub fn migrate(file: OldFile, max_categories: Int) -> Migration {
 }
 
 pub fn Migration.envelope_name(self, envelope: Size) -> Text { @budget.envelopes[envelope].name }
+
+// What the envelopes ended the history with, or opened with if it has no months.
+pub fn Migration.old_closing(self) -> read Balances {
+  @history.months.last()?.old_month.closing else @budget.opening
+}
+
+// The same, for the categories in the new app.
+pub fn Migration.new_closing(self) -> read Balances {
+  @history.months.last()?.new_closing else @history.new_opening
+}

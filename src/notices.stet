@@ -57,9 +57,8 @@ fn reset_notice(migration: Migration, category: Size, held: Money, plan: Plan?) 
 
 // The history ends before the month in which the new app will reset these.
 fn coming_resets(migration: Migration, plan: Plan?) -> List<Text> {
-  closing = migration.history.months.last()?.new_closing else migration.history.new_opening
   var notices = List<Text>()
-  for category, held in closing.held {
+  for category, held in migration.new_closing().held {
     if held < 0 { notices.push(reset_notice(migration, category, held, plan)) }
   }
 
@@ -68,7 +67,7 @@ fn coming_resets(migration: Migration, plan: Plan?) -> List<Text> {
 
 // Each of the first `count` envelopes has a notice, if it's a bill that's using another's money.
 pub spec fn cover_short_bills(migration: Migration, notices: [Text], count: Int) -> Bool {
-  closing = migration.history.months.last()?.old_month.closing else migration.budget.opening
+  closing = migration.old_closing()
   homes = migration.grouping.category_of
   every bill, envelope in migration.budget.envelopes {
     every other, home in homes {
@@ -94,7 +93,7 @@ fn shortfall_notice(migration: Migration, bill: Size, held: Money) -> Text {
 fn hidden_shortfalls(migration: Migration) -> List<Text> {
   claim cover_short_bills(migration, result, migration.budget.envelopes.size)
 
-  closing = migration.history.months.last()?.old_month.closing else migration.budget.opening
+  closing = migration.old_closing()
   var notices = List<Text>()
   for bill, envelope in migration.budget.envelopes {
     invariant cover_short_bills(migration, notices, bill)

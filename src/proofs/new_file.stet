@@ -351,6 +351,19 @@ proof fn changes_are_explained(moved: Migration, saved: NewFile) {
   }
 }
 
+// The notices and the plan go by the replay's last balances, and their promises by the file's.
+proof fn closings_agree(file: OldFile, moved: Migration, saved: NewFile) {
+  require old_budget.is_read_from(file, moved.budget), shows_all(saved.months, moved)
+  require every at in 0..saved.months.size { migration.replays_month(file, moved, at) }
+  claim moved.old_closing().held == old_history.held_after(file, promises.months_of(saved))
+  claim moved.old_closing().held.size == file.envelopes.size
+
+  months = promises.months_of(saved)
+  if months.size > 0 {
+    prove months == moved.history.months.map(each => each.month)[..months.size]
+  }
+}
+
 proof fn short_bills_are_pointed_out(file: OldFile, moved: Migration, saved: NewFile) {
   require old_budget.is_read_from(file, moved.budget), describes_all(saved.categories, moved)
   require shows_all(saved.months, moved)
@@ -358,12 +371,5 @@ proof fn short_bills_are_pointed_out(file: OldFile, moved: Migration, saved: New
   require notices.cover_short_bills(moved, saved.notices, file.envelopes.size)
   claim promises.points_out_short_bills(file, saved)
 
-  months = promises.months_of(saved)
-  if months.size > 0 {
-    prove months == moved.history.months.map(each => each.month)[..months.size]
-  }
-
-  // The notices go by the replay's last balances, which are those that the promise goes by.
-  closing = moved.history.months.last()?.old_month.closing else moved.budget.opening
-  prove closing.held == old_history.held_after(file, months)
+  closings_agree(file, moved, saved)
 }

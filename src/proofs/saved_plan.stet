@@ -46,21 +46,6 @@ proof fn positions_agree(moved: Migration, saved: NewFile) {
   claim promises.bill_positions(saved) == bill_plan.bill_positions(moved.grouping)
 }
 
-proof fn plan_opens_right(file: OldFile, moved: Migration, plan: bill_plan.Plan, saved: NewFile) {
-  require old_budget.is_read_from(file, moved.budget), shows_all(saved.months, moved)
-  require every at in 0..saved.months.size { migration.replays_month(file, moved, at) }
-  require plan.opening
-    == (moved.history.months.last()?.old_month.closing else moved.budget.opening).held
-  claim plan.opening == old_history.held_after(file, promises.months_of(saved))
-  claim plan.opening.size == file.envelopes.size
-  claim promises.months_of(saved).last() == moved.budget.periods.last()?.month
-
-  months = promises.months_of(saved)
-  if months.size > 0 {
-    prove months == moved.history.months.map(each => each.month)[..months.size]
-  }
-}
-
 proof fn planned_month_is_right(
   file: OldFile,
   moved: Migration,
@@ -193,12 +178,11 @@ proof fn line_plays(
       - grouping.share(homes, month.spent, line.category)
 }
 
-proof fn history_ends_with(moved: Migration, saved: NewFile, opening: [Money]) {
+proof fn history_ends_with(moved: Migration, saved: NewFile) {
   require describes_all(saved.categories, moved), shows_all(saved.months, moved)
-  require opening == (moved.history.months.last()?.old_month.closing else moved.budget.opening).held
   claim every category in 0..saved.categories.size {
     promises.balance_before(saved, saved.months.size, category)
-      == grouping.share(moved.grouping.category_of, opening, category)
+      == grouping.share(moved.grouping.category_of, moved.old_closing().held, category)
   }
 }
 
@@ -218,7 +202,7 @@ proof fn planned_month_plays(
   month = plan.months[at]
   opening = held_before(plan, at)
   positions_agree(moved, saved)
-  history_ends_with(moved, saved, plan.opening)
+  history_ends_with(moved, saved)
   prove bill_plan.follows_rules(moved.grouping, opening, plan.calendar, at, month)
   prove every line in month.lines {
     line.balance
@@ -245,7 +229,8 @@ proof fn plan_is_right(file: OldFile, moved: Migration, plan: bill_plan.Plan, sa
 
   entry = saved.plan else return
   bill_plan.Calendar { start, skip } = plan.calendar
-  plan_opens_right(file, moved, plan, saved)
+  closings_agree(file, moved, saved)
+  prove promises.months_of(saved).last() == moved.budget.periods.last()?.month
   prove every at, month in entry.months {
     promises.plans_month(file, saved, skip, start, at, month)
   } by {
