@@ -129,6 +129,13 @@ pub fn Grouping.members(self, category: Size) -> List<Size> {
   members
 }
 
+// The envelopes that share this one's category, including itself.
+pub fn Grouping.sharers(self, envelope: Size) -> List<Size> { @members(@category_of[envelope]) }
+
+pub fn Grouping.are_together(self, envelope: Size, other: Size) -> Bool {
+  @category_of[envelope] == @category_of[other]
+}
+
 // The sum of the amounts of one category's envelopes.
 pub spec fn share(category_of: [Size], amounts: [Money], category: Int) -> Money {
   range_list(0, min(category_of.size, amounts.size))

@@ -15,6 +15,8 @@ test "envelopes that name the same category share it, and may name another envel
   expect grouping.category_of == [0, 1, 0, 1, 2]
   expect grouping.categories.map(category => category.chosen_name) == ["food", "Bills", none]
   expect grouping.members(1) == [1, 3]
+  expect grouping.sharers(2) == [0, 2] and grouping.sharers(4) == [4]
+  expect grouping.are_together(1, 3) and not grouping.are_together(1, 2)
   expect grouping.combine([1, 20, -300, 4000, 0.05]) == [-299, 4020, 0.05]
 }
 

@@ -11,9 +11,9 @@ import ./promises
 // belong to another category.
 fn place(migration: Migration, envelope: Size) -> Text {
   name = migration.envelope_name(envelope)
-  home = migration.grouping.category_of[envelope]
-  if migration.grouping.members(home).size == 1 and migration.names[home] == name { return name }
-  "{name} (now in the category {migration.names[home]})"
+  category = migration.names[migration.grouping.category_of[envelope]]
+  if migration.grouping.sharers(envelope).size == 1 and category == name { return name }
+  "{name} (now in the category {category})"
 }
 
 // True if this would take money out of a yearly bill, for an envelope of another kind.
@@ -68,12 +68,11 @@ fn coming_resets(migration: Migration, plan: Plan?) -> List<Text> {
 // Each of the first `count` envelopes has a notice, if it's a bill that's using another's money.
 pub spec fn cover_short_bills(migration: Migration, notices: [Text], count: Int) -> Bool {
   closing = migration.old_closing()
-  homes = migration.grouping.category_of
   every bill, envelope in migration.budget.envelopes {
-    every other, home in homes {
+    every other in 0..migration.budget.envelopes.size {
       if bill < count
           and envelope.kind == :yearly_bill
-          and home == homes[bill]
+          and migration.grouping.are_together(bill, other)
           and closing.held[bill] < 0 < closing.held[other] {
         any notice in notices { promises.warns_of(notice, envelope.name) }
       }
@@ -82,7 +81,7 @@ pub spec fn cover_short_bills(migration: Migration, notices: [Text], count: Int)
 }
 
 fn shortfall_notice(migration: Migration, bill: Size, held: Money) -> Text {
-  proved require migration.grouping.members(migration.grouping.category_of[bill]).size > 1
+  proved require migration.grouping.sharers(bill).size > 1
   claim promises.warns_of(result, migration.budget.envelopes[bill].name)
 
   "{place(migration, bill)} ends {amount(-held)} overspent, and is using money that was set aside "
@@ -99,7 +98,7 @@ fn hidden_shortfalls(migration: Migration) -> List<Text> {
     invariant cover_short_bills(migration, notices, bill)
 
     if envelope.kind != :yearly_bill or closing.held[bill] >= 0 { continue }
-    sharers = migration.grouping.members(migration.grouping.category_of[bill])
+    sharers = migration.grouping.sharers(bill)
     if not sharers.any(other => closing.held[other] > 0) { continue }
     prove sharers.has(bill)
     notices.push(shortfall_notice(migration, bill, closing.held[bill]))
@@ -169,9 +168,8 @@ fn advice_for(migration: Migration, spill: old_rules.Spill, plan: Plan?) -> Text
 }
 
 fn ended_spills(migration: Migration, plan: Plan?) -> List<Text> {
-  category_of = migration.grouping.category_of
   migration.budget.spills.filter_map(spill => {
-    if category_of[spill.from] == category_of[spill.into] { return none }
+    if migration.grouping.are_together(spill.from, spill.into) { return none }
     what: Text = match spill.what {
       :leftover(above) if above > 0 => "Anything above {amount(above)}"
       :leftover(_) => "A leftover"
@@ -187,8 +185,7 @@ fn ended_spills(migration: Migration, plan: Plan?) -> List<Text> {
 fn month_taken_as_over(migration: Migration) -> List<Text> {
   if migration.budget.current_month is not none { return [] }
   last = migration.history.months.last() else return []
-  category_of = migration.grouping.category_of
-  if last.old_month.moves.all(move => category_of[move.from] == category_of[move.into]) {
+  if last.old_month.moves.all(move => migration.grouping.are_together(move.from, move.into)) {
     return []
   }
 
