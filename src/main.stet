@@ -5,11 +5,11 @@ import json
 import system
 import time
 import ./bill_plan { Refusal }
+import ./fitting { TooFewCategories }
 import ./grouping { MixedKinds }
 import ./new_file
 import ./old_budget { Flaw }
 import ./old_file
-import ./planner { TooFewCategories }
 import ./report
 
 // `save` is the only code that changes a file.

@@ -1,11 +1,12 @@
 // Takes the old budget's file through each stage of the move.
+import ./fitting
 import ./grouping { Grouping }
 import ./ledger { Balances, Money }
+import ./naming
 import ./old_budget { OldBudget, Period }
 import ./old_file { Envelope, OldFile }
 import ./old_history
 import ./old_rules { Spill }
-import ./planner
 import ./rewrite { History }
 
 part proofs/migration
@@ -18,7 +19,7 @@ pub type Migration {
   pub readonly history: History,
 }
   claim @grouping.envelopes == @budget.envelopes
-  claim planner.are_names_for(@grouping, @names)
+  claim naming.are_names_for(@grouping, @names)
   claim rewrite.is_rewritten(@budget, @grouping, @history)
 
 // The old app's side of this month is what the file says that it should be.
@@ -39,9 +40,9 @@ pub fn migrate(file: OldFile, max_categories: Int) -> Migration {
   }
 
   budget = old_budget.from_file(file)
-  grouping = planner.fit(budget, max_categories)
+  grouping = fitting.fit(budget, max_categories)
   history = rewrite.rewrite(budget, grouping)
-  moved = Migration { budget, grouping, names: planner.name_categories(grouping), history }
+  moved = Migration { budget, grouping, names: naming.name_categories(grouping), history }
   prove every at in 0..moved.history.months.size { replays_month(file, moved, at) } by {
     replay_agrees(file, moved, at)
   }

@@ -1,9 +1,9 @@
 // Checks the saved file against a slow model of both apps. The model works in cents, by name, from
 // the entries in the two files, and calls none of the program's code.
 import ./bill_plan { Refusal, Request }
+import ./fitting { TooFewCategories }
 import ./grouping { MixedKinds }
 import ./old_file { Envelope, Name, Spilled }
-import ./planner { TooFewCategories }
 import ./samples { Limit, PlanSample, Sample, written }
 
 // The samples' names are all ASCII.
