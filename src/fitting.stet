@@ -16,26 +16,26 @@ pub fn TooFewCategories.message(self) -> Text {
 // Money that's set aside loses the most by being pooled, so it comes last.
 const merge_order: [Kind] = [:everyday, :savings, :yearly_bill]
 
-// How many cents have passed through each envelope. Spills can move the same money again every
-// month, so the limit on a file's amounts doesn't keep this within Money.
-fn turnovers(budget: OldBudget) -> List<i128> {
-  var turnover = budget.opening.held.map(held => cents_in(held)), balances = budget.opening
+// An envelope's use is how many cents have passed through it. Spills can move the same money again
+// every month, so the limit on a file's amounts doesn't keep this within Money.
+fn use_by_envelope(budget: OldBudget) -> List<i128> {
+  var envelope_use = budget.opening.held.map(held => cents_in(held)), balances = budget.opening
   for period in budget.periods {
-    for envelope, edit cents in turnover {
+    for envelope, edit cents in envelope_use {
       cents += cents_in(period.activity.allocated[envelope])
       cents += cents_in(period.activity.spent[envelope])
     }
 
     month = old_rules.close_month(balances, period.activity, budget.spills_in(period.month))
     for move in month.moves {
-      turnover[move.from] += cents_in(move.amount)
-      turnover[move.into] += cents_in(move.amount)
+      envelope_use[move.from] += cents_in(move.amount)
+      envelope_use[move.into] += cents_in(move.amount)
     }
 
     balances = month.closing
   }
 
-  turnover
+  envelope_use
 }
 
 fn cents_in(amount: Money) -> i128 { i128(amount.units).abs() }
@@ -65,15 +65,15 @@ fn joined_by_spill(grouping: Grouping, kind: Kind, spills: [Spill]) -> (Size, Si
   none
 }
 
-fn turnover_by_category(grouping: Grouping, turnover: [i128]) -> List<i128> {
+fn use_by_category(grouping: Grouping, envelope_use: [i128]) -> List<i128> {
   var sums = List.filled(grouping.categories.size, i128(0))
-  for envelope, category in grouping.category_of { sums[category] += turnover[envelope] }
+  for envelope, category in grouping.category_of { sums[category] += envelope_use[envelope] }
 
   sums
 }
 
 // A tie goes to the category that's listed first.
-fn least_used(grouping: Grouping, kind: Kind, turnover: [i128]) -> (Size, Size)? {
+fn least_used(grouping: Grouping, kind: Kind, envelope_use: [i128]) -> (Size, Size)? {
   claim if result is some(pair) { is_pair_of(grouping, pair, kind) }
 
   var candidates = List<Size>()
@@ -81,10 +81,10 @@ fn least_used(grouping: Grouping, kind: Kind, turnover: [i128]) -> (Size, Size)?
     if may_merge(grouping, category, kind) { candidates.push(category) }
   }
 
-  used = turnover_by_category(grouping, turnover)
-  least = try candidates.min_by(category => used[category])
+  category_use = use_by_category(grouping, envelope_use)
+  least = try candidates.min_by(category => category_use[category])
   others = candidates.filter(category => category != least)
-  (least, try others.min_by(category => used[category]))
+  (least, try others.min_by(category => category_use[category]))
 }
 
 // Makes no more merges than the limit calls for.
@@ -94,11 +94,11 @@ pub fn fit(budget: OldBudget, max_categories: Int) -> Grouping {
   }
 
   var grouping = Grouping.as_chosen(budget.envelopes)
-  turnover = turnovers(budget)
+  envelope_use = use_by_envelope(budget)
   for kind in merge_order {
     while grouping.categories.size > max_categories {
       pair =
-        joined_by_spill(grouping, kind, budget.spills) else least_used(grouping, kind, turnover)
+        joined_by_spill(grouping, kind, budget.spills) else least_used(grouping, kind, envelope_use)
       (first, second) = pair else break
       grouping.merge(min(first, second), max(first, second))
     }

@@ -98,7 +98,7 @@ pub fn Flaw.message(self) -> Text {
     :repeated_name(name) => "two envelopes are called \"{name}\""
     :unknown_envelope(name, entry) => "{entry} names \"{name}\", which isn't one of the envelopes"
     :spills_into_itself(name) => "\"{name}\" can't spill into itself"
-    :too_much_money => "the amounts add up to more than {max_turnover.text().with_commas()}"
+    :too_much_money => "the amounts add up to more than {max_sum_of_amounts.text().with_commas()}"
     :long_gap(before, after) => "more than {max_gap} months between {before} and {after} have no "
       + "income, allocation or purchase, so check the dates. If the gap is real, bridge it with "
       + "entries of 0.00"
@@ -107,9 +107,9 @@ pub fn Flaw.message(self) -> Text {
 
 // No figure in either app is more than a few times the sum of the file's amounts, so below this
 // limit they all fit in Money.
-const max_turnover: Money = 1_000_000_000_000_000
+const max_sum_of_amounts: Money = 1_000_000_000_000_000
 
-fn check_turnover(file: OldFile) {
+fn check_sum_of_amounts(file: OldFile) {
   amounts = file.envelopes.map(envelope => envelope.opening)
     + file.envelopes.map(envelope => Money(envelope.cost else 0))
     + file.income.map(payment => payment.amount)
@@ -118,7 +118,7 @@ fn check_turnover(file: OldFile) {
     + file.spills.map(spill => Money(spill.above else 0))
     + [file.opening_unassigned]
 
-  var room = max_turnover
+  var room = max_sum_of_amounts
   for amount in amounts {
     if not -room <= amount <= room { fail Flaw.too_much_money }
     room -= amount.abs()
@@ -321,7 +321,7 @@ pub fn from_file(file: OldFile) -> OldBudget {
   claim if succeeds { is_read_from(file, result) }
   claim if succeeds { has_short_gaps(file) }
 
-  check_turnover(file)
+  check_sum_of_amounts(file)
   directory = Directory(file.envelopes)
   var spills = List<Spill>()
   for done, spill in file.spills {

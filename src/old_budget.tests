@@ -83,7 +83,10 @@ test "a bill's cost counts toward it too" {
   due = YearMonth { year: 2026, month: 10 }
   envelopes = [Envelope { name: "Tax", kind: :yearly_bill, category: none, cost: 0.01, due }]
   expect from_file(OldFile { envelopes, opening_unassigned: 999_999_999_999_999.99 }) succeeds
-  expect from_file(OldFile { envelopes, opening_unassigned: max_turnover }) fails :too_much_money
+  expect from_file(OldFile {
+    envelopes,
+    opening_unassigned: max_sum_of_amounts,
+  }) fails :too_much_money
 }
 
 test "24 months in a row may be empty, but not 25, and an entry of 0.00 bridges them" {
