@@ -1,6 +1,6 @@
 // Works out what to allocate after the history, so that each yearly bill is ready when it's due.
 import time { YearMonth }
-import ./grouping { Grouping, share }
+import ./grouping { Grouping, category_total }
 import ./ledger { Money }
 import ./migration { Migration }
 import ./old_budget { OldBudget }
@@ -52,14 +52,14 @@ pub spec fn bill_positions(grouping: Grouping) -> [Int] {
 }
 
 // A category's figures are those of its bills, less the shortfall that it began the month with.
-pub spec fn adds_up(line: Line, homes: [Size], opening: [Money], month: Month) -> Bool {
-  line.reset == max(-share(homes, opening, line.category), 0)
+pub spec fn adds_up(line: Line, category_of: [Size], opening: [Money], month: Month) -> Bool {
+  line.reset == max(-category_total(category_of, opening, line.category), 0)
     and line.allocation
-      == share(homes, month.shares, line.category)
-        + share(homes, month.extras, line.category)
+      == category_total(category_of, month.shares, line.category)
+        + category_total(category_of, month.extras, line.category)
         - line.reset
-    and line.spent == share(homes, month.spent, line.category)
-    and line.balance == share(homes, month.held, line.category)
+    and line.spent == category_total(category_of, month.spent, line.category)
+    and line.balance == category_total(category_of, month.held, line.category)
 }
 
 // This is the month that comes `at` months after the start, if the envelopes began it with

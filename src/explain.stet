@@ -106,8 +106,8 @@ pub spec fn cover_shares(
   category: Int,
   sentences: [Text],
 ) -> Bool {
-  every bill, home in migration.grouping.category_of {
-    if home == category and shares.get(bill) is some(share) and share > 0 {
+  every bill, its_category in migration.grouping.category_of {
+    if its_category == category and shares.get(bill) is some(share) and share > 0 {
       any sentence in sentences {
         promises.explains_share(sentence, migration.budget.envelopes[bill].name)
       }

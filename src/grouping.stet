@@ -37,8 +37,8 @@ pub spec fn follows_choices(
     }
     and every at, category in categories {
       if category.chosen_name is some(name) {
-        (every envelope, home in category_of {
-          (home == at) == same_name(asks_for(envelopes[envelope]), name)
+        (every envelope, its_category in category_of {
+          (its_category == at) == same_name(asks_for(envelopes[envelope]), name)
         })
           and every other_at, other in categories {
             if other.chosen_name is some(other_name) and same_name(name, other_name) {
@@ -72,11 +72,11 @@ pub fn Grouping.as_chosen(envelopes: [Envelope]) -> Grouping {
       }
     }
 
-    invariant every done, home in category_of {
-      by_name.get(unicode.name_key(asks_for(envelopes[done]))) == home
-        and home < categories.size
-        and categories[home].kind == envelopes[done].kind
-        and (envelopes[done].category is none or categories[home].chosen_name is not none)
+    invariant every done, its_category in category_of {
+      by_name.get(unicode.name_key(asks_for(envelopes[done]))) == its_category
+        and its_category < categories.size
+        and categories[its_category].kind == envelopes[done].kind
+        and (envelopes[done].category is none or categories[its_category].chosen_name is not none)
     }
 
     invariant every position, each in categories {
@@ -137,7 +137,7 @@ pub fn Grouping.are_together(self, envelope: Size, other: Size) -> Bool {
 }
 
 // The sum of the amounts of one category's envelopes.
-pub spec fn share(category_of: [Size], amounts: [Money], category: Int) -> Money {
+pub spec fn category_total(category_of: [Size], amounts: [Money], category: Int) -> Money {
   range_list(0, min(category_of.size, amounts.size))
     .sum(envelope => if category_of[envelope] == category { amounts[envelope] } else { Money(0) })
 }
@@ -146,12 +146,14 @@ pub spec fn share(category_of: [Size], amounts: [Money], category: Int) -> Money
 pub fn Grouping.combine(self, amounts: [Money]) -> List<Money> {
   require amounts.size == @envelopes.size
   claim result.size == @categories.size and result.sum() == amounts.sum()
-  claim every category, amount in result { amount == share(@category_of, amounts, category) }
+  claim every category, amount in result {
+    amount == category_total(@category_of, amounts, category)
+  }
 
   var combined = ledger.zeros(@categories.size)
   for envelope, amount in amounts {
     invariant every category, sum in combined {
-      sum == share(@category_of, amounts[..envelope], category)
+      sum == category_total(@category_of, amounts[..envelope], category)
     }
 
     combined[@category_of[envelope]] += amount

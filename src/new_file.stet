@@ -3,7 +3,7 @@ import json { Json }
 import time
 import ./bill_plan { Request }
 import ./explain
-import ./grouping
+import ./grouping { Grouping, category_total }
 import ./ledger { Money }
 import ./migration { Migration }
 import ./old_file { Income, Kind, OldFile }

@@ -306,8 +306,8 @@ fn check_categories(file: OldFile, saved: NewFile, limit: Int) {
   expect saved.categories.flat_map(category => category.old_envelopes).sorted()
     == file.envelopes.map(envelope => Text(envelope.name)).sorted()
   for envelope in file.envelopes {
-    homes = saved.categories.filter(category => category.old_envelopes.has(envelope.name))
-    expect homes.map(category => category.kind) == [envelope.kind]
+    listing = saved.categories.filter(category => category.old_envelopes.has(envelope.name))
+    expect listing.map(category => category.kind) == [envelope.kind]
   }
 
   for category in saved.categories { check_origin(file, category) }
@@ -325,8 +325,8 @@ fn check_entries(file: OldFile, saved: NewFile) {
   expect saved.purchases.map(each => (each.date, key(each.old_envelope), each.amount, each.payee))
     == file.purchases.map(each => (each.date, key(each.envelope), each.amount, each.payee))
   for purchase in saved.purchases {
-    homes = saved.categories.filter(category => category.old_envelopes.has(purchase.old_envelope))
-    expect homes.map(category => category.name) == [purchase.category]
+    listing = saved.categories.filter(category => category.old_envelopes.has(purchase.old_envelope))
+    expect listing.map(category => category.name) == [purchase.category]
   }
 }
 

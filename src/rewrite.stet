@@ -1,7 +1,7 @@
 // Replays the history under both sets of rules, and adjusts each month's allocations so that the
 // new app ends that month where the old one did.
 import time { YearMonth }
-import ./grouping { Grouping, share }
+import ./grouping { Grouping, category_total }
 import ./ledger { Activity, Balances, Money, total }
 import ./old_budget { OldBudget, Period }
 import ./old_rules { Move, OldMonth, Spill, carries_forward, gain }
@@ -34,13 +34,15 @@ pub spec fn means_the_same(grouping: Grouping, was: Balances, now: Balances) -> 
   was.held.size == grouping.envelopes.size
     and now.held.size == grouping.categories.size
     and now.unassigned == was.unassigned
-    and every category, held in now.held { held == share(grouping.category_of, was.held, category) }
+    and every category, held in now.held {
+      held == category_total(grouping.category_of, was.held, category)
+    }
 }
 
 // Only allocations are rewritten: income is the same, and a category spends what its envelopes did.
 pub spec fn keeps_the_facts(grouping: Grouping, was: Activity, now: Activity) -> Bool {
   now.income == was.income and every category, spent in now.spent {
-    spent == share(grouping.category_of, was.spent, category)
+    spent == category_total(grouping.category_of, was.spent, category)
   }
 }
 
@@ -48,7 +50,7 @@ pub spec fn keeps_the_facts(grouping: Grouping, was: Activity, now: Activity) ->
 pub spec fn is_explained(grouping: Grouping, month: Month) -> Bool {
   month.new_activity.allocated == month.allocations.map(allocation => allocation.now)
     and every category, allocation in month.allocations {
-      allocation.was == share(grouping.category_of, month.old_activity.allocated, category)
+      allocation.was == category_total(grouping.category_of, month.old_activity.allocated, category)
         and allocation.now == allocation.was + allocation.adjustments.sum(each => each.amount)
     }
 }
@@ -142,7 +144,7 @@ fn rewrite_month(
     invariant allocations.size == category
     invariant every done, allocation in allocations {
       allocation.now
-        == share(grouping.category_of, old_activity.allocated, done)
+        == category_total(grouping.category_of, old_activity.allocated, done)
           + min(new_opening.held[done], 0)
           + old_month.moves.sum(move => category_gain(grouping.category_of, move, done))
     }
@@ -161,13 +163,13 @@ fn rewrite_month(
 
   new_closing = new_rules.close_month(new_opening, new_activity)
   prove every category, held in new_closing.held {
-    held == share(grouping.category_of, old_month.closing.held, category)
+    held == category_total(grouping.category_of, old_month.closing.held, category)
   } by {
-    shares_carry_forward(grouping.category_of, old_opening.held, old_activity, old_month, category)
+    totals_carry_forward(grouping.category_of, old_opening.held, old_activity, old_month, category)
   }
 
-  proof shares_add_up(grouping.category_of, old_opening.held, new_opening.held)
-  proof shares_add_up(grouping.category_of, old_month.closing.held, new_closing.held)
+  proof totals_add_up(grouping.category_of, old_opening.held, new_opening.held)
+  proof totals_add_up(grouping.category_of, old_month.closing.held, new_closing.held)
   Month { month: period.month, old_activity, old_month, allocations, new_activity, new_closing }
 }
 

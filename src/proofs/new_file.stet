@@ -16,8 +16,8 @@ spec fn describes(category: Category, moved: Migration, at: Int) -> Bool {
     and (every member in category.old_envelopes {
       any envelope in moved.budget.envelopes { envelope.name == member }
     })
-    and every envelope, home in moved.grouping.category_of {
-      promises.lists(category, moved.budget.envelopes[envelope].name) == (home == at)
+    and every envelope, its_category in moved.grouping.category_of {
+      promises.lists(category, moved.budget.envelopes[envelope].name) == (its_category == at)
     }
 }
 
@@ -26,10 +26,10 @@ spec fn describes_all(categories: [Category], moved: Migration) -> Bool {
     and every at, category in categories { describes(category, moved, at) }
 }
 
-proof fn part_is_share(category: Category, moved: Migration, at: Int, amounts: [Money]) {
+proof fn part_is_total(category: Category, moved: Migration, at: Int, amounts: [Money]) {
   require describes(category, moved, at)
   claim promises.part_for(category, moved.budget.envelopes, amounts)
-    == grouping.share(moved.grouping.category_of, amounts, at)
+    == category_total(moved.grouping.category_of, amounts, at)
 }
 
 proof fn categories_are_right(file: OldFile, moved: Migration, saved: NewFile) {
@@ -43,7 +43,7 @@ proof fn categories_are_right(file: OldFile, moved: Migration, saved: NewFile) {
   prove every at, category in saved.categories {
     category.opening == promises.part_for(category, file.envelopes, moved.budget.opening.held)
   } by {
-    part_is_share(category, moved, at, moved.budget.opening.held)
+    part_is_total(category, moved, at, moved.budget.opening.held)
   }
 }
 
@@ -53,10 +53,10 @@ proof fn choices_are_kept(file: OldFile, moved: Migration, saved: NewFile) {
 
   prove every at, envelope in file.envelopes {
     if envelope.category is some(chosen) {
-      home = moved.grouping.category_of[at]
-      moved.grouping.categories[home].chosen_name is some(name)
+      its_category = moved.grouping.category_of[at]
+      moved.grouping.categories[its_category].chosen_name is some(name)
         and old_file.same_name(name, chosen)
-        and saved.categories[home].name == name
+        and saved.categories[its_category].name == name
     }
   }
 }
@@ -122,8 +122,8 @@ proof fn month_is_right(file: OldFile, moved: Migration, saved: NewFile, at: Int
         month.old_activity.allocated,
       )
   } by {
-    part_is_share(saved.categories[category], moved, category, month.old_month.closing.held)
-    part_is_share(saved.categories[category], moved, category, month.old_activity.allocated)
+    part_is_total(saved.categories[category], moved, category, month.old_month.closing.held)
+    part_is_total(saved.categories[category], moved, category, month.old_activity.allocated)
   }
 }
 
@@ -242,12 +242,12 @@ proof fn category_spends(
   require old_budget.same_purchases(file.purchases, moved.budget.purchases, file.envelopes)
   require file.envelopes == moved.budget.envelopes, old_budget.adds_up(file, period)
   require lists_purchases(entries, moved), 0 <= category < moved.names.size
-  claim grouping.share(moved.grouping.category_of, period.activity.spent, category)
+  claim category_total(moved.grouping.category_of, period.activity.spent, category)
     == promises.spent_in(entries, moved.names[category], period.month)
 
-  is_member = moved.grouping.category_of.map(home => home == category)
+  is_member = moved.grouping.category_of.map(its_category => its_category == category)
   spending_adds_up(file.envelopes, file.purchases, moved.budget.purchases, is_member, period.month)
-  prove grouping.share(moved.grouping.category_of, period.activity.spent, category)
+  prove category_total(moved.grouping.category_of, period.activity.spent, category)
     == marked_spending(file.envelopes, file.purchases, is_member, period.month)
   prove every at, entry in entries {
     (entry.category == moved.names[category]) == is_member[moved.budget.purchases[at].envelope]
@@ -305,13 +305,13 @@ proof fn nothing_spills(moved: Migration, saved: NewFile, at: Int) {
   opening = if at == 0 { moved.budget.opening } else { months[at - 1].old_month.closing }
   activity = months[at].old_activity
   closing = months[at].old_month.closing
-  homes = moved.grouping.category_of
+  category_of = moved.grouping.category_of
   prove closing.held == old_rules.before_spills(opening.held, activity)
   prove every category in 0..moved.names.size {
-    grouping.share(homes, closing.held, category)
-      == grouping.share(homes, opening.held, category)
-        + grouping.share(homes, activity.allocated, category)
-        - grouping.share(homes, activity.spent, category)
+    category_total(category_of, closing.held, category)
+      == category_total(category_of, opening.held, category)
+        + category_total(category_of, activity.allocated, category)
+        - category_total(category_of, activity.spent, category)
   }
 }
 

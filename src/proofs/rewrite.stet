@@ -1,4 +1,4 @@
-// Lemmas about a category's share of the envelopes' amounts.
+// Lemmas about a category's total of its envelopes' amounts.
 part of rewrite
 
 spec fn category_gain(category_of: [Size], move: Move, category: Int) -> Money {
@@ -7,7 +7,7 @@ spec fn category_gain(category_of: [Size], move: Move, category: Int) -> Money {
   received - given
 }
 
-// The cents that one envelope's amount adds to a category's share.
+// The cents that one envelope's amount adds to a category's total.
 spec fn cents_in(category_of: [Size], category: Int, envelope: Int, amount: Money) -> Int {
   if category_of.get(envelope) == category { amount.units } else { 0 }
 }
@@ -20,11 +20,14 @@ pub proof fn sum_of_one(count: Int, at: Int, value: Int) {
   if count > 0 { sum_of_one(count - 1, at, value) }
 }
 
-// If each category holds its share, then together they hold all that the envelopes do.
-proof fn shares_add_up(category_of: [Size], amounts: [Money], combined: [Money]) {
+// If each category holds its envelopes' total, then together they hold all that the envelopes do.
+proof fn totals_add_up(category_of: [Size], amounts: [Money], combined: [Money]) {
   require category_of.size == amounts.size
   require every category in category_of { category < combined.size }
-  require every category, amount in combined { amount == share(category_of, amounts, category) }
+  require every category, amount in combined {
+    amount == category_total(category_of, amounts, category)
+  }
+
   claim combined.sum() == amounts.sum()
 
   categories = range_list(0, combined.size)
@@ -54,8 +57,8 @@ proof fn gains_add_up(category_of: [Size], move: Move, category: Int) {
   sum_of_one(category_of.size, move.from, cents_in(category_of, category, move.from, move.amount))
 }
 
-// What's true of each envelope under the old rules is true of a category's share.
-proof fn shares_carry_forward(
+// What's true of each envelope under the old rules is true of a category's total.
+proof fn totals_carry_forward(
   category_of: [Size],
   opening: [Money],
   activity: Activity,
@@ -63,10 +66,10 @@ proof fn shares_carry_forward(
   category: Int,
 ) {
   require category_of.size == opening.size, carries_forward(opening, activity, month)
-  claim share(category_of, month.closing.held, category)
-    == share(category_of, opening, category)
-      + share(category_of, activity.allocated, category)
-      - share(category_of, activity.spent, category)
+  claim category_total(category_of, month.closing.held, category)
+    == category_total(category_of, opening, category)
+      + category_total(category_of, activity.allocated, category)
+      - category_total(category_of, activity.spent, category)
       + month.moves.sum(move => category_gain(category_of, move, category))
 
   envelopes = range_list(0, opening.size)

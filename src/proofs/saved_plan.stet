@@ -80,11 +80,11 @@ proof fn planned_month_is_right(
       )
   } by {
     category = saved.categories[line.category]
-    part_is_share(category, moved, line.category, held_before(plan, at))
-    part_is_share(category, moved, line.category, month.extras)
-    part_is_share(category, moved, line.category, month.shares)
-    part_is_share(category, moved, line.category, month.spent)
-    part_is_share(category, moved, line.category, month.held)
+    part_is_total(category, moved, line.category, held_before(plan, at))
+    part_is_total(category, moved, line.category, month.extras)
+    part_is_total(category, moved, line.category, month.shares)
+    part_is_total(category, moved, line.category, month.spent)
+    part_is_total(category, moved, line.category, month.held)
   }
 }
 
@@ -141,48 +141,48 @@ proof fn skipped_months_are_explained(
 // A category's shortfall is never more than its bills' extras, so what's left to allocate isn't
 // negative.
 proof fn line_plays(
-  groups: grouping.Grouping,
+  grouping: Grouping,
   opening: [Money],
   calendar: bill_plan.Calendar,
   at: Int,
   month: bill_plan.Month,
   line: bill_plan.Line,
 ) {
-  require bill_plan.follows_rules(groups, opening, calendar, at, month), at >= 0
-  require bill_plan.adds_up(line, groups.category_of, opening, month)
-  require groups.categories.get(line.category)?.kind == :yearly_bill
+  require bill_plan.follows_rules(grouping, opening, calendar, at, month), at >= 0
+  require bill_plan.adds_up(line, grouping.category_of, opening, month)
+  require grouping.categories.get(line.category)?.kind == :yearly_bill
   claim line.balance
-    == max(grouping.share(groups.category_of, opening, line.category), 0)
+    == max(category_total(grouping.category_of, opening, line.category), 0)
       + line.allocation
       - line.spent
   claim line.allocation >= 0 and line.balance >= 0
 
-  homes = groups.category_of
-  prove every each, home in homes {
-    if home == line.category {
+  category_of = grouping.category_of
+  prove every each, its_category in category_of {
+    if its_category == line.category {
       month.shares[each] >= 0
         and month.extras[each] == max(-opening[each], 0)
         and month.held[each] >= 0
     }
   }
 
-  prove grouping.share(homes, month.shares, line.category) >= 0
-  prove grouping.share(homes, month.extras, line.category) >= 0
-  prove grouping.share(homes, month.extras, line.category)
-      + grouping.share(homes, opening, line.category)
+  prove category_total(category_of, month.shares, line.category) >= 0
+  prove category_total(category_of, month.extras, line.category) >= 0
+  prove category_total(category_of, month.extras, line.category)
+      + category_total(category_of, opening, line.category)
     >= 0
-  prove grouping.share(homes, month.held, line.category)
-    == grouping.share(homes, opening, line.category)
-      + grouping.share(homes, month.extras, line.category)
-      + grouping.share(homes, month.shares, line.category)
-      - grouping.share(homes, month.spent, line.category)
+  prove category_total(category_of, month.held, line.category)
+    == category_total(category_of, opening, line.category)
+      + category_total(category_of, month.extras, line.category)
+      + category_total(category_of, month.shares, line.category)
+      - category_total(category_of, month.spent, line.category)
 }
 
 proof fn history_ends_with(moved: Migration, saved: NewFile) {
   require describes_all(saved.categories, moved), shows_all(saved.months, moved)
   claim every category in 0..saved.categories.size {
     promises.balance_before(saved, saved.months.size, category)
-      == grouping.share(moved.grouping.category_of, moved.old_closing().held, category)
+      == category_total(moved.grouping.category_of, moved.old_closing().held, category)
   }
 }
 
@@ -206,7 +206,7 @@ proof fn planned_month_plays(
   prove bill_plan.follows_rules(moved.grouping, opening, plan.calendar, at, month)
   prove every line in month.lines {
     line.balance
-        == max(grouping.share(moved.grouping.category_of, opening, line.category), 0)
+        == max(category_total(moved.grouping.category_of, opening, line.category), 0)
           + line.allocation
           - line.spent
       and line.allocation >= 0
