@@ -1,16 +1,17 @@
+import ./migration { migrate }
 import ./old_file
 
 // Moves a budget whose one month has an allocation of 10 to Food, and nothing else.
-fn moved(envelopes: [Str], spills: [Str], limit: Int) -> Migration {
+fn migrated(envelopes: [Str], spills: [Str], limit: Int) -> Migration {
   source = concat([
     `{"envelopes": [{` + envelopes.join("}, \{") + `}], "spills": [` + spills.join(", ") + "],",
     `"allocations": [{"month": "2026-01", "envelope": "Food", "amount": 10}]}`,
   ])
-  migration.migrate(old_file.parse(source), limit)
+  migrate(old_file.parse(source), limit)
 }
 
-fn first_month(result: Migration, at: Size) -> List<Text> {
-  line(result, result.history.months[0], at)
+fn first_month(migration: Migration, at: Size) -> List<Text> {
+  line(migration, migration.history.months[0], at)
 }
 
 const food = `"name": "Food", "kind": "everyday"`
@@ -20,12 +21,12 @@ const food_leftover = `{"from": "Food", "into": "Treats", "what": "leftover"}`
 const food_overspending = `{"from": "Food", "into": "Treats", "what": "overspending"}`
 
 test "a figure that didn't change has no explanation" {
-  result = moved([food, treats], [], 2)
-  expect category(result, 0) == [] and first_month(result, 0) == []
+  migration = migrated([food, treats], [], 2)
+  expect category(migration, 0) == [] and first_month(migration, 0) == []
 }
 
 test "a reset shortfall is explained, and so is a negative allocation" {
-  expect first_month(moved([overspent_food], [], 1), 0) == [
+  expect first_month(migrated([overspent_food], [], 1), 0) == [
     "The allocation changes from 10.00 to -1,020.00.",
     "It gets 1,030.00 less because the month began that much overspent. The old app carried that "
       + "forward, but the new one has already taken it from unassigned money.",
@@ -34,39 +35,39 @@ test "a reset shortfall is explained, and so is a negative allocation" {
 }
 
 test "a spill is explained on both sides" {
-  result = moved([food, treats], [food_leftover], 2)
-  expect first_month(result, 0) == [
+  migration = migrated([food, treats], [food_leftover], 2)
+  expect first_month(migration, 0) == [
     "The allocation changes from 10.00 to 0.00.",
     "It gets 10.00 less because the old app spilled that much from Food into Treats.",
   ]
-  expect first_month(result, 1) == [
+  expect first_month(migration, 1) == [
     "The allocation changes from 0.00 to 10.00.",
     "It gets 10.00 more because the old app spilled that much from Food into Treats.",
   ]
-  expect first_month(moved([overspent_food, treats], [food_overspending], 2), 1)[1]
+  expect first_month(migrated([overspent_food, treats], [food_overspending], 2), 1)[1]
     == "It gets 1,020.00 less because the old app took that much from Treats to cover overspending "
       + "in Food."
 }
 
 test "changes that cancel out are still listed" {
   back = `{"from": "Treats", "into": "Food", "what": "leftover", "above": 4}`
-  sentences = first_month(moved([food, treats], [food_leftover, back], 2), 0)
+  sentences = first_month(migrated([food, treats], [food_leftover, back], 2), 0)
   expect sentences[0] == "The allocation stays at 10.00, since its changes cancel out."
   expect sentences.size == 3
 
-  result = moved([food, treats], [food_leftover, back], 2)
-  handed_back = Allocation { ..result.history.months[0].allocations[0], was: -10, now: -10 }
-  expect allocation(result, handed_back)[0]
+  migration = migrated([food, treats], [food_leftover, back], 2)
+  handed_back = Allocation { ..migration.history.months[0].allocations[0], was: -10, now: -10 }
+  expect allocation(migration, handed_back)[0]
     == "The allocation stays at -10.00, since its changes cancel out."
 }
 
 test "a combined category shows each envelope's part" {
-  result = moved([food, treats], [food_leftover], 1)
-  expect category(result, 0) == [
+  migration = migrated([food, treats], [food_leftover], 1)
+  expect category(migration, 0) == [
     "It combines 2 envelopes for everyday spending, to fit the limit.",
     "Its opening balance is Food 0.00 + Treats 4.00.",
   ]
-  expect first_month(result, 0) == [
+  expect first_month(migration, 0) == [
     "The old allocation is Food 10.00 + Treats 0.00.",
     "Spending is Food 0.00 + Treats 0.00.",
     "The balance is Food 0.00 + Treats 14.00.",
@@ -74,8 +75,8 @@ test "a combined category shows each envelope's part" {
 }
 
 test "a category that the household chose says so" {
-  expect category(moved([food + `, "category": "Groceries"`], [], 1), 0)
+  expect category(migrated([food + `, "category": "Groceries"`], [], 1), 0)
     == ["This is Food, under the name that you chose."]
-  expect category(moved([food, treats + `, "category": "Food"`], [], 2), 0)[0]
+  expect category(migrated([food, treats + `, "category": "Food"`], [], 2), 0)[0]
     == "It combines 2 envelopes for everyday spending, as you asked."
 }

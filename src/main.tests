@@ -391,6 +391,6 @@ test "a damaged file is moved or refused, and never causes a panic" (position: u
   var source = copy pension.bytes
   at = Int(position) % source.size
   if new_byte is some(byte) { source[at] = byte } else { source.truncate(at) }
-  moved = convert(source, 4) catch Failure { .. } { return }
-  expect moved.purchases.size == 8
+  saved = convert(source, 4) catch Failure { .. } { return }
+  expect saved.purchases.size == 8
 }

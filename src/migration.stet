@@ -23,9 +23,9 @@ pub type Migration {
   claim rewrite.is_rewritten(@budget, @grouping, @history)
 
 // The old app's side of this month is what the file says that it should be.
-pub spec fn replays_month(file: OldFile, moved: Migration, at: Int) -> Bool {
-  month = moved.history.months.get(at) else return false
-  so_far = moved.history.months.map(each => each.month)[..at + 1]
+pub spec fn replays_month(file: OldFile, migration: Migration, at: Int) -> Bool {
+  month = migration.history.months.get(at) else return false
+  so_far = migration.history.months.map(each => each.month)[..at + 1]
   month.old_activity.allocated == old_history.allocated_in(file, month.month)
     and month.old_month.closing.held == old_history.held_after(file, so_far)
     and month.old_month.closing.unassigned == old_history.unassigned_after(file, so_far)
@@ -42,12 +42,12 @@ pub fn migrate(file: OldFile, max_categories: Int) -> Migration {
   budget = old_budget.from_file(file)
   grouping = fitting.fit(budget, max_categories)
   history = rewrite.rewrite(budget, grouping)
-  moved = Migration { budget, grouping, names: naming.name_categories(grouping), history }
-  prove every at in 0..moved.history.months.size { replays_month(file, moved, at) } by {
-    replay_agrees(file, moved, at)
+  migration = Migration { budget, grouping, names: naming.name_categories(grouping), history }
+  prove every at in 0..migration.history.months.size { replays_month(file, migration, at) } by {
+    replay_agrees(file, migration, at)
   }
 
-  moved
+  migration
 }
 
 pub fn Migration.envelope_name(self, envelope: Size) -> Text { @budget.envelopes[envelope].name }

@@ -5,7 +5,7 @@ import ./bill_plan { Request }
 import ./explain
 import ./grouping { Grouping, category_total }
 import ./ledger { Money }
-import ./migration { Migration }
+import ./migration { Migration, migrate, replays_month }
 import ./old_file { Income, Kind, OldFile }
 import ./rewrite
 import ./notices
@@ -207,34 +207,40 @@ pub fn convert(file: OldFile, max_categories: Int, request: Request? = none) -> 
       == file.purchases.map(purchase => (purchase.date, purchase.amount))
   }
 
-  moved = migration.migrate(file, max_categories)
-  plan = request.map(asked => bill_plan.make(moved, asked))
-  spec source = moved
+  migration = migrate(file, max_categories)
+  plan = request.map(asked => bill_plan.make(migration, asked))
+
+  // The income is moved into `saved`, to spare a copy, and no proof step may read `migration` after
+  // that. This keeps all of it for those steps, and costs nothing when the program runs.
+  spec whole_migration = migration
   saved = NewFile {
-    opening_unassigned: moved.history.new_opening.unassigned,
-    categories: List.filled_by(moved.grouping.categories.size, at => category_entry(moved, at)),
-    months: moved.history.months.map(month => month_entry(moved, month)),
-    income: moved.budget.income,
-    purchases: moved.budget.purchases.map(purchase => purchase_entry(moved, purchase)),
-    plan: plan.map(made => plan_entry(moved, made)),
-    notices: notices.list(moved, plan),
+    opening_unassigned: migration.history.new_opening.unassigned,
+    categories: List.filled_by(
+      migration.grouping.categories.size,
+      at => category_entry(migration, at),
+    ),
+    months: migration.history.months.map(month => month_entry(migration, month)),
+    income: migration.budget.income,
+    purchases: migration.budget.purchases.map(purchase => purchase_entry(migration, purchase)),
+    plan: plan.map(made => plan_entry(migration, made)),
+    notices: notices.list(migration, plan),
   }
 
-  proof categories_are_right(file, source, saved)
-  proof choices_are_kept(file, source, saved)
-  proof purchases_are_right(file, source, saved)
-  proof months_are_right(file, source, saved)
+  proof categories_are_right(file, whole_migration, saved)
+  proof choices_are_kept(file, whole_migration, saved)
+  proof purchases_are_right(file, whole_migration, saved)
+  proof months_are_right(file, whole_migration, saved)
   proof gaps_are_short(file, promises.months_of(saved))
-  proof changes_are_explained(source, saved)
-  proof open_months_are_left_alone(file, source, saved)
-  proof short_bills_are_pointed_out(file, source, saved)
-  proof money_is_kept(file, source, saved)
+  proof changes_are_explained(whole_migration, saved)
+  proof open_months_are_left_alone(file, whole_migration, saved)
+  proof short_bills_are_pointed_out(file, whole_migration, saved)
+  proof money_is_kept(file, whole_migration, saved)
   prove every at in 0..saved.months.size { promises.plays_month(saved, at) } by {
-    month_plays(file, source, saved, at)
+    month_plays(file, whole_migration, saved, at)
   }
 
   if plan is some(made) {
-    proof plan_is_right(file, source, made, saved)
+    proof plan_is_right(file, whole_migration, made, saved)
   }
 
   saved

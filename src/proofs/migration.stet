@@ -35,15 +35,21 @@ proof fn month_agrees(
   spills_agree(file.envelopes, held, file.spills, budget.spills)
 }
 
-proof fn replay_agrees(file: OldFile, moved: Migration, at: Int) {
-  require old_budget.is_read_from(file, moved.budget), 0 <= at < moved.history.months.size
-  claim replays_month(file, moved, at)
+proof fn replay_agrees(file: OldFile, migration: Migration, at: Int) {
+  require old_budget.is_read_from(file, migration.budget), 0 <= at < migration.history.months.size
+  claim replays_month(file, migration, at)
   decreases at
 
-  months = moved.history.months
+  months = migration.history.months
   dates = months.map(month => month.month)
-  opening = if at == 0 { moved.budget.opening } else { months[at - 1].old_month.closing }
-  if at > 0 { replay_agrees(file, moved, at - 1) }
-  month_agrees(file, moved.budget, moved.budget.periods[at], opening, months[at].old_month.closing)
+  opening = if at == 0 { migration.budget.opening } else { months[at - 1].old_month.closing }
+  if at > 0 { replay_agrees(file, migration, at - 1) }
+  month_agrees(
+    file,
+    migration.budget,
+    migration.budget.periods[at],
+    opening,
+    months[at].old_month.closing,
+  )
   prove opening.held == old_history.held_after(file, dates[..at])
 }

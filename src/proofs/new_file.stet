@@ -5,77 +5,79 @@ import ../new_rules
 import ../old_rules
 
 // A saved category stands for the grouping's category at this position.
-spec fn describes(category: Category, moved: Migration, at: Int) -> Bool {
-  0 <= at < moved.grouping.categories.size
-    and category.name == moved.names[at]
-    and category.kind == moved.grouping.categories[at].kind
-    and category.opening == moved.history.new_opening.held[at]
-    and category.old_envelopes.size == moved.grouping.members(at).size
+spec fn describes(category: Category, migration: Migration, at: Int) -> Bool {
+  0 <= at < migration.grouping.categories.size
+    and category.name == migration.names[at]
+    and category.kind == migration.grouping.categories[at].kind
+    and category.opening == migration.history.new_opening.held[at]
+    and category.old_envelopes.size == migration.grouping.members(at).size
     and (category.old_envelopes.size <= 1 or category.explanation.size > 0)
     and old_file.all_differ(category.old_envelopes)
     and (every member in category.old_envelopes {
-      any envelope in moved.budget.envelopes { envelope.name == member }
+      any envelope in migration.budget.envelopes { envelope.name == member }
     })
-    and every envelope, its_category in moved.grouping.category_of {
-      promises.lists(category, moved.budget.envelopes[envelope].name) == (its_category == at)
+    and every envelope, its_category in migration.grouping.category_of {
+      promises.lists(category, migration.budget.envelopes[envelope].name) == (its_category == at)
     }
 }
 
-spec fn describes_all(categories: [Category], moved: Migration) -> Bool {
-  categories.size == moved.grouping.categories.size
-    and every at, category in categories { describes(category, moved, at) }
+spec fn describes_all(categories: [Category], migration: Migration) -> Bool {
+  categories.size == migration.grouping.categories.size
+    and every at, category in categories { describes(category, migration, at) }
 }
 
-proof fn part_is_total(category: Category, moved: Migration, at: Int, amounts: [Money]) {
-  require describes(category, moved, at)
-  claim promises.part_for(category, moved.budget.envelopes, amounts)
-    == category_total(moved.grouping.category_of, amounts, at)
+proof fn part_is_total(category: Category, migration: Migration, at: Int, amounts: [Money]) {
+  require describes(category, migration, at)
+  claim promises.part_for(category, migration.budget.envelopes, amounts)
+    == category_total(migration.grouping.category_of, amounts, at)
 }
 
-proof fn categories_are_right(file: OldFile, moved: Migration, saved: NewFile) {
-  require old_budget.is_read_from(file, moved.budget), describes_all(saved.categories, moved)
-  require saved.opening_unassigned == moved.history.new_opening.unassigned
+proof fn categories_are_right(file: OldFile, migration: Migration, saved: NewFile) {
+  require old_budget.is_read_from(file, migration.budget),
+    describes_all(saved.categories, migration)
+  require saved.opening_unassigned == migration.history.new_opening.unassigned
   claim promises.names_differ(saved)
   claim promises.places_each_envelope(file, saved)
   claim promises.bills_are_safe(file, saved)
   claim promises.opens_the_same(file, saved)
 
   prove every at, category in saved.categories {
-    category.opening == promises.part_for(category, file.envelopes, moved.budget.opening.held)
+    category.opening == promises.part_for(category, file.envelopes, migration.budget.opening.held)
   } by {
-    part_is_total(category, moved, at, moved.budget.opening.held)
+    part_is_total(category, migration, at, migration.budget.opening.held)
   }
 }
 
-proof fn choices_are_kept(file: OldFile, moved: Migration, saved: NewFile) {
-  require file.envelopes == moved.grouping.envelopes, describes_all(saved.categories, moved)
+proof fn choices_are_kept(file: OldFile, migration: Migration, saved: NewFile) {
+  require file.envelopes == migration.grouping.envelopes, describes_all(saved.categories, migration)
   claim promises.keeps_choices(file, saved)
 
   prove every at, envelope in file.envelopes {
     if envelope.category is some(chosen) {
-      its_category = moved.grouping.category_of[at]
-      moved.grouping.categories[its_category].chosen_name is some(name)
+      its_category = migration.grouping.category_of[at]
+      migration.grouping.categories[its_category].chosen_name is some(name)
         and old_file.same_name(name, chosen)
         and saved.categories[its_category].name == name
     }
   }
 }
 
-spec fn is_entry_for(entry: Purchase, moved: Migration, purchase: old_budget.Purchase) -> Bool {
+spec fn is_entry_for(entry: Purchase, migration: Migration, purchase: old_budget.Purchase) -> Bool {
   (entry.date, entry.amount, entry.payee) == (purchase.date, purchase.amount, purchase.payee)
-    and purchase.envelope < moved.budget.envelopes.size
-    and entry.old_envelope == moved.budget.envelopes[purchase.envelope].name
-    and entry.category == moved.names[moved.grouping.category_of[purchase.envelope]]
+    and purchase.envelope < migration.budget.envelopes.size
+    and entry.old_envelope == migration.budget.envelopes[purchase.envelope].name
+    and entry.category == migration.names[migration.grouping.category_of[purchase.envelope]]
 }
 
-proof fn purchases_are_right(file: OldFile, moved: Migration, saved: NewFile) {
-  require old_budget.is_read_from(file, moved.budget), describes_all(saved.categories, moved)
-  require lists_purchases(saved.purchases, moved)
+proof fn purchases_are_right(file: OldFile, migration: Migration, saved: NewFile) {
+  require old_budget.is_read_from(file, migration.budget),
+    describes_all(saved.categories, migration)
+  require lists_purchases(saved.purchases, migration)
   claim promises.keeps_purchases(file, saved)
 }
 
 // A saved month has the figures of the one that was replayed.
-spec fn shows(entry: Month, moved: Migration, month: rewrite.Month) -> Bool {
+spec fn shows(entry: Month, migration: Migration, month: rewrite.Month) -> Bool {
   entry.month == month.month
     and entry.income == month.new_activity.income
     and entry.unassigned == month.new_closing.unassigned
@@ -83,24 +85,26 @@ spec fn shows(entry: Month, moved: Migration, month: rewrite.Month) -> Bool {
     and entry.old_total == ledger.total(month.old_month.closing)
     and entry.lines.map(line => line.balance) == month.new_closing.held
     and every at, line in entry.lines {
-      moved.names.get(at) == line.category
+      migration.names.get(at) == line.category
         and month.allocations.get(at)?.was == line.old_allocation
         and month.new_activity.allocated.get(at) == line.allocation
         and month.new_activity.spent.get(at) == line.spent
-        and if moved.grouping.members(at).size > 1 or month.allocations[at].adjustments.size > 0 {
-          line.explanation.size > 0
-        }
+        and if migration.grouping.members(at).size > 1
+            or month.allocations[at].adjustments.size > 0 {
+              line.explanation.size > 0
+            }
     }
 }
 
-spec fn shows_all(entries: [Month], moved: Migration) -> Bool {
-  entries.size == moved.history.months.size
-    and every at, entry in entries { shows(entry, moved, moved.history.months[at]) }
+spec fn shows_all(entries: [Month], migration: Migration) -> Bool {
+  entries.size == migration.history.months.size
+    and every at, entry in entries { shows(entry, migration, migration.history.months[at]) }
 }
 
-proof fn month_is_right(file: OldFile, moved: Migration, saved: NewFile, at: Int) {
-  require old_budget.is_read_from(file, moved.budget), describes_all(saved.categories, moved)
-  require shows_all(saved.months, moved), migration.replays_month(file, moved, at)
+proof fn month_is_right(file: OldFile, migration: Migration, saved: NewFile, at: Int) {
+  require old_budget.is_read_from(file, migration.budget),
+    describes_all(saved.categories, migration)
+  require shows_all(saved.months, migration), replays_month(file, migration, at)
   claim promises.matches_old_app(
     file,
     promises.months_of(saved)[..at + 1],
@@ -108,8 +112,8 @@ proof fn month_is_right(file: OldFile, moved: Migration, saved: NewFile, at: Int
     saved.months[at],
   )
 
-  month = moved.history.months[at]
-  prove promises.months_of(saved) == moved.history.months.map(each => each.month)
+  month = migration.history.months[at]
+  prove promises.months_of(saved) == migration.history.months.map(each => each.month)
   prove every category, line in saved.months[at].lines {
     line.balance == promises.part_for(
       saved.categories[category],
@@ -122,22 +126,23 @@ proof fn month_is_right(file: OldFile, moved: Migration, saved: NewFile, at: Int
         month.old_activity.allocated,
       )
   } by {
-    part_is_total(saved.categories[category], moved, category, month.old_month.closing.held)
-    part_is_total(saved.categories[category], moved, category, month.old_activity.allocated)
+    part_is_total(saved.categories[category], migration, category, month.old_month.closing.held)
+    part_is_total(saved.categories[category], migration, category, month.old_activity.allocated)
   }
 }
 
-proof fn months_are_right(file: OldFile, moved: Migration, saved: NewFile) {
-  require old_budget.is_read_from(file, moved.budget), describes_all(saved.categories, moved)
-  require shows_all(saved.months, moved)
-  require every at in 0..saved.months.size { migration.replays_month(file, moved, at) }
+proof fn months_are_right(file: OldFile, migration: Migration, saved: NewFile) {
+  require old_budget.is_read_from(file, migration.budget),
+    describes_all(saved.categories, migration)
+  require shows_all(saved.months, migration)
+  require every at in 0..saved.months.size { replays_month(file, migration, at) }
   claim promises.means_the_same(file, saved)
 
   months = promises.months_of(saved)
   prove every at, month in saved.months {
     promises.matches_old_app(file, months[..at + 1], saved.categories, month)
   } by {
-    month_is_right(file, moved, saved, at)
+    month_is_right(file, migration, saved, at)
   }
 }
 
@@ -227,30 +232,34 @@ spec fn marked_purchases(
   purchases.sum(purchase => marked_amount(purchase, is_marked, month))
 }
 
-spec fn lists_purchases(entries: [Purchase], moved: Migration) -> Bool {
-  entries.size == moved.budget.purchases.size
-    and every at, entry in entries { is_entry_for(entry, moved, moved.budget.purchases[at]) }
+spec fn lists_purchases(entries: [Purchase], migration: Migration) -> Bool {
+  entries.size == migration.budget.purchases.size and every at, entry in entries {
+    is_entry_for(entry, migration, migration.budget.purchases[at])
+  }
 }
 
 proof fn category_spends(
   file: OldFile,
-  moved: Migration,
+  migration: Migration,
   entries: [Purchase],
   period: old_budget.Period,
   category: Int,
 ) {
-  require old_budget.same_purchases(file.purchases, moved.budget.purchases, file.envelopes)
-  require file.envelopes == moved.budget.envelopes, old_budget.adds_up(file, period)
-  require lists_purchases(entries, moved), 0 <= category < moved.names.size
-  claim category_total(moved.grouping.category_of, period.activity.spent, category)
-    == promises.spent_in(entries, moved.names[category], period.month)
+  require old_budget.same_purchases(file.purchases, migration.budget.purchases, file.envelopes)
+  require file.envelopes == migration.budget.envelopes, old_budget.adds_up(file, period)
+  require lists_purchases(entries, migration), 0 <= category < migration.names.size
+  claim category_total(migration.grouping.category_of, period.activity.spent, category)
+    == promises.spent_in(entries, migration.names[category], period.month)
 
-  is_member = moved.grouping.category_of.map(its_category => its_category == category)
-  spending_adds_up(file.envelopes, file.purchases, moved.budget.purchases, is_member, period.month)
-  prove category_total(moved.grouping.category_of, period.activity.spent, category)
+  is_member = migration.grouping.category_of.map(its_category => its_category == category)
+  spending_adds_up(
+    file.envelopes, file.purchases, migration.budget.purchases, is_member, period.month,
+  )
+  prove category_total(migration.grouping.category_of, period.activity.spent, category)
     == marked_spending(file.envelopes, file.purchases, is_member, period.month)
   prove every at, entry in entries {
-    (entry.category == moved.names[category]) == is_member[moved.budget.purchases[at].envelope]
+    (entry.category == migration.names[category])
+      == is_member[migration.budget.purchases[at].envelope]
   }
 }
 
@@ -269,45 +278,46 @@ proof fn household_spends(
     == marked_spending(file.envelopes, file.purchases, all, period.month)
 }
 
-proof fn month_plays(file: OldFile, moved: Migration, saved: NewFile, at: Int) {
-  require old_budget.is_read_from(file, moved.budget), describes_all(saved.categories, moved)
-  require shows_all(saved.months, moved), lists_purchases(saved.purchases, moved)
+proof fn month_plays(file: OldFile, migration: Migration, saved: NewFile, at: Int) {
+  require old_budget.is_read_from(file, migration.budget),
+    describes_all(saved.categories, migration)
+  require shows_all(saved.months, migration), lists_purchases(saved.purchases, migration)
   require saved.income == file.income, saved.opening_unassigned == file.opening_unassigned
   require 0 <= at < saved.months.size
   claim promises.plays_month(saved, at)
 
-  month = moved.history.months[at]
+  month = migration.history.months[at]
   entry = saved.months[at]
   prove every category, line in entry.lines {
     line.spent == promises.spent_in(saved.purchases, line.category, entry.month)
   } by {
-    category_spends(file, moved, saved.purchases, moved.budget.periods[at], category)
+    category_spends(file, migration, saved.purchases, migration.budget.periods[at], category)
   }
 
   opening = if at == 0 {
-    moved.history.new_opening
+    migration.history.new_opening
   } else {
-    moved.history.months[at - 1].new_closing
+    migration.history.months[at - 1].new_closing
   }
 
-  prove saved.categories.map(each => each.opening) == moved.history.new_opening.held
+  prove saved.categories.map(each => each.opening) == migration.history.new_opening.held
   prove new_rules.resets_shortfalls(opening, month.new_activity, month.new_closing)
   prove entry.lines.sum(line => line.allocation) == month.new_activity.allocated.sum()
   prove promises.follows_new_rules(saved, opening.held, opening.unassigned, entry)
 }
 
-proof fn nothing_spills(moved: Migration, saved: NewFile, at: Int) {
-  require describes_all(saved.categories, moved), shows_all(saved.months, moved)
-  require 0 <= at < saved.months.size, moved.budget.spills_in(saved.months[at].month).size == 0
+proof fn nothing_spills(migration: Migration, saved: NewFile, at: Int) {
+  require describes_all(saved.categories, migration), shows_all(saved.months, migration)
+  require 0 <= at < saved.months.size, migration.budget.spills_in(saved.months[at].month).size == 0
   claim promises.moves_nothing(saved, at)
 
-  months = moved.history.months
-  opening = if at == 0 { moved.budget.opening } else { months[at - 1].old_month.closing }
+  months = migration.history.months
+  opening = if at == 0 { migration.budget.opening } else { months[at - 1].old_month.closing }
   activity = months[at].old_activity
   closing = months[at].old_month.closing
-  category_of = moved.grouping.category_of
+  category_of = migration.grouping.category_of
   prove closing.held == old_rules.before_spills(opening.held, activity)
-  prove every category in 0..moved.names.size {
+  prove every category in 0..migration.names.size {
     category_total(category_of, closing.held, category)
       == category_total(category_of, opening.held, category)
         + category_total(category_of, activity.allocated, category)
@@ -315,61 +325,62 @@ proof fn nothing_spills(moved: Migration, saved: NewFile, at: Int) {
   }
 }
 
-proof fn open_months_are_left_alone(file: OldFile, moved: Migration, saved: NewFile) {
-  require moved.budget.current_month == file.current_month
-  require describes_all(saved.categories, moved), shows_all(saved.months, moved)
+proof fn open_months_are_left_alone(file: OldFile, migration: Migration, saved: NewFile) {
+  require migration.budget.current_month == file.current_month
+  require describes_all(saved.categories, migration), shows_all(saved.months, migration)
   claim promises.leaves_open_months_alone(file, saved)
 
   prove every at, month in saved.months {
-    if moved.budget.spills_in(month.month).size == 0 { promises.moves_nothing(saved, at) }
+    if migration.budget.spills_in(month.month).size == 0 { promises.moves_nothing(saved, at) }
   } by {
-    if moved.budget.spills_in(month.month).size == 0 { nothing_spills(moved, saved, at) }
+    if migration.budget.spills_in(month.month).size == 0 { nothing_spills(migration, saved, at) }
   }
 }
 
-proof fn money_is_kept(file: OldFile, moved: Migration, saved: NewFile) {
-  require old_budget.is_read_from(file, moved.budget), shows_all(saved.months, moved)
+proof fn money_is_kept(file: OldFile, migration: Migration, saved: NewFile) {
+  require old_budget.is_read_from(file, migration.budget), shows_all(saved.months, migration)
   claim promises.loses_no_money(file, saved)
 
-  prove every period in moved.budget.periods {
+  prove every period in migration.budget.periods {
     period.activity.spent.sum() == old_history.all_spent_in(file.purchases, period.month)
   } by {
-    household_spends(file, moved.budget.purchases, period)
+    household_spends(file, migration.budget.purchases, period)
   }
 }
 
-proof fn changes_are_explained(moved: Migration, saved: NewFile) {
-  require describes_all(saved.categories, moved), shows_all(saved.months, moved)
+proof fn changes_are_explained(migration: Migration, saved: NewFile) {
+  require describes_all(saved.categories, migration), shows_all(saved.months, migration)
   claim promises.explains_changes(saved)
 
   prove every at, entry in saved.months {
     every category, line in entry.lines {
       if line.allocation != line.old_allocation {
-        moved.history.months[at].allocations[category].adjustments.size > 0
+        migration.history.months[at].allocations[category].adjustments.size > 0
       }
     }
   }
 }
 
 // The notices and the plan go by the replay's last balances, and their promises by the file's.
-proof fn closings_agree(file: OldFile, moved: Migration, saved: NewFile) {
-  require old_budget.is_read_from(file, moved.budget), shows_all(saved.months, moved)
-  require every at in 0..saved.months.size { migration.replays_month(file, moved, at) }
-  claim moved.old_closing().held == old_history.held_after(file, promises.months_of(saved))
-  claim moved.old_closing().held.size == file.envelopes.size
+proof fn closings_agree(file: OldFile, migration: Migration, saved: NewFile) {
+  require old_budget.is_read_from(file, migration.budget), shows_all(saved.months, migration)
+  require every at in 0..saved.months.size { replays_month(file, migration, at) }
+  claim migration.old_closing().held == old_history.held_after(file, promises.months_of(saved))
+  claim migration.old_closing().held.size == file.envelopes.size
 
   months = promises.months_of(saved)
   if months.size > 0 {
-    prove months == moved.history.months.map(each => each.month)[..months.size]
+    prove months == migration.history.months.map(each => each.month)[..months.size]
   }
 }
 
-proof fn short_bills_are_pointed_out(file: OldFile, moved: Migration, saved: NewFile) {
-  require old_budget.is_read_from(file, moved.budget), describes_all(saved.categories, moved)
-  require shows_all(saved.months, moved)
-  require every at in 0..saved.months.size { migration.replays_month(file, moved, at) }
-  require notices.cover_short_bills(moved, saved.notices, file.envelopes.size)
+proof fn short_bills_are_pointed_out(file: OldFile, migration: Migration, saved: NewFile) {
+  require old_budget.is_read_from(file, migration.budget),
+    describes_all(saved.categories, migration)
+  require shows_all(saved.months, migration)
+  require every at in 0..saved.months.size { replays_month(file, migration, at) }
+  require notices.cover_short_bills(migration, saved.notices, file.envelopes.size)
   claim promises.points_out_short_bills(file, saved)
 
-  closings_agree(file, moved, saved)
+  closings_agree(file, migration, saved)
 }

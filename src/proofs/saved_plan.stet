@@ -6,67 +6,67 @@ import ../plan_rules
 
 // A saved month has the figures of the one that was planned, and explains its shares if it's
 // skipped.
-spec fn shows_planned(entry: PlannedMonth, moved: Migration, month: bill_plan.Month) -> Bool {
+spec fn shows_planned(entry: PlannedMonth, migration: Migration, month: bill_plan.Month) -> Bool {
   entry.month == month.month
     and entry.lines.size == month.lines.size
     and every at, line in entry.lines {
       planned = month.lines[at]
-      moved.names.get(planned.category) == line.category
+      migration.names.get(planned.category) == line.category
         and (line.allocation, line.spent, line.balance)
           == (planned.allocation, planned.spent, planned.balance)
         and if month.is_skipped {
-          explain.cover_shares(moved, month.shares, planned.category, line.explanation)
+          explain.cover_shares(migration, month.shares, planned.category, line.explanation)
         }
     }
 }
 
-spec fn shows_plan(entry: Plan, moved: Migration, plan: bill_plan.Plan) -> Bool {
+spec fn shows_plan(entry: Plan, migration: Migration, plan: bill_plan.Plan) -> Bool {
   entry.skip == plan.calendar.skip
     and entry.months.size == plan.months.size
-    and every at, month in entry.months { shows_planned(month, moved, plan.months[at]) }
+    and every at, month in entry.months { shows_planned(month, migration, plan.months[at]) }
 }
 
 spec fn held_before(plan: bill_plan.Plan, at: Int) -> [Money] {
   plan.months.get(at - 1)?.held else plan.opening
 }
 
-proof fn bills_agree(moved: Migration, plan: bill_plan.Plan, at: Int) {
-  require bill_plan.is_run(moved.grouping, plan.opening, plan.calendar, plan.months)
-  require plan.opening.size == moved.budget.envelopes.size, 0 <= at <= plan.months.size
+proof fn bills_agree(migration: Migration, plan: bill_plan.Plan, at: Int) {
+  require bill_plan.is_run(migration.grouping, plan.opening, plan.calendar, plan.months)
+  require plan.opening.size == migration.budget.envelopes.size, 0 <= at <= plan.months.size
   claim held_before(plan, at) == plan_rules.all_held(
-    moved.budget.envelopes, plan.opening, plan.calendar.skip, plan.calendar.start, at,
+    migration.budget.envelopes, plan.opening, plan.calendar.skip, plan.calendar.start, at,
   )
   decreases at
 
-  if at > 0 { bills_agree(moved, plan, at - 1) }
+  if at > 0 { bills_agree(migration, plan, at - 1) }
 }
 
-proof fn positions_agree(moved: Migration, saved: NewFile) {
-  require describes_all(saved.categories, moved)
-  claim promises.bill_positions(saved) == bill_plan.bill_positions(moved.grouping)
+proof fn positions_agree(migration: Migration, saved: NewFile) {
+  require describes_all(saved.categories, migration)
+  claim promises.bill_positions(saved) == bill_plan.bill_positions(migration.grouping)
 }
 
 proof fn planned_month_is_right(
   file: OldFile,
-  moved: Migration,
+  migration: Migration,
   plan: bill_plan.Plan,
   saved: NewFile,
   at: Int,
   entry: PlannedMonth,
 ) {
-  require file.envelopes == moved.budget.envelopes, describes_all(saved.categories, moved)
+  require file.envelopes == migration.budget.envelopes, describes_all(saved.categories, migration)
   require plan.opening == old_history.held_after(file, promises.months_of(saved))
   require plan.opening.size == file.envelopes.size
-  require bill_plan.is_run(moved.grouping, plan.opening, plan.calendar, plan.months)
-  require 0 <= at < plan.months.size, shows_planned(entry, moved, plan.months[at])
+  require bill_plan.is_run(migration.grouping, plan.opening, plan.calendar, plan.months)
+  require 0 <= at < plan.months.size, shows_planned(entry, migration, plan.months[at])
   claim promises.plans_month(file, saved, plan.calendar.skip, plan.calendar.start, at, entry)
 
   bill_plan.Calendar { start, skip } = plan.calendar
   month = plan.months[at]
-  positions_agree(moved, saved)
-  bills_agree(moved, plan, at)
-  bills_agree(moved, plan, at + 1)
-  prove bill_plan.follows_rules(moved.grouping, held_before(plan, at), plan.calendar, at, month)
+  positions_agree(migration, saved)
+  bills_agree(migration, plan, at)
+  bills_agree(migration, plan, at + 1)
+  prove bill_plan.follows_rules(migration.grouping, held_before(plan, at), plan.calendar, at, month)
   prove every each, line in month.lines {
     line.category < saved.categories.size
       and promises.plans_category(
@@ -80,47 +80,47 @@ proof fn planned_month_is_right(
       )
   } by {
     category = saved.categories[line.category]
-    part_is_total(category, moved, line.category, held_before(plan, at))
-    part_is_total(category, moved, line.category, month.extras)
-    part_is_total(category, moved, line.category, month.shares)
-    part_is_total(category, moved, line.category, month.spent)
-    part_is_total(category, moved, line.category, month.held)
+    part_is_total(category, migration, line.category, held_before(plan, at))
+    part_is_total(category, migration, line.category, month.extras)
+    part_is_total(category, migration, line.category, month.shares)
+    part_is_total(category, migration, line.category, month.spent)
+    part_is_total(category, migration, line.category, month.held)
   }
 }
 
 proof fn shares_are_explained(
   file: OldFile,
-  moved: Migration,
+  migration: Migration,
   plan: bill_plan.Plan,
   saved: NewFile,
   at: Int,
   entry: PlannedMonth,
 ) {
-  require file.envelopes == moved.budget.envelopes, describes_all(saved.categories, moved)
-  require bill_plan.is_run(moved.grouping, plan.opening, plan.calendar, plan.months)
-  require 0 <= at < plan.months.size, shows_planned(entry, moved, plan.months[at])
+  require file.envelopes == migration.budget.envelopes, describes_all(saved.categories, migration)
+  require bill_plan.is_run(migration.grouping, plan.opening, plan.calendar, plan.months)
+  require 0 <= at < plan.months.size, shows_planned(entry, migration, plan.months[at])
   claim if plan.calendar.skip == entry.month.month {
     promises.explains_shares(file, saved, plan.months[at].shares, entry)
   }
 
   month = plan.months[at]
-  positions_agree(moved, saved)
+  positions_agree(migration, saved)
   prove every each, line in month.lines {
     line.category == promises.bill_positions(saved)[each]
-      and describes(saved.categories[line.category], moved, line.category)
+      and describes(saved.categories[line.category], migration, line.category)
   }
 }
 
 proof fn skipped_months_are_explained(
   file: OldFile,
-  moved: Migration,
+  migration: Migration,
   plan: bill_plan.Plan,
   saved: NewFile,
 ) {
-  require file.envelopes == moved.budget.envelopes, describes_all(saved.categories, moved)
+  require file.envelopes == migration.budget.envelopes, describes_all(saved.categories, migration)
   require plan.opening == old_history.held_after(file, promises.months_of(saved))
-  require plan.opening.size == file.envelopes.size, bill_plan.is_plan_for(moved, plan)
-  require saved.plan is some(shown) and shows_plan(shown, moved, plan)
+  require plan.opening.size == file.envelopes.size, bill_plan.is_plan_for(migration, plan)
+  require saved.plan is some(shown) and shows_plan(shown, migration, plan)
   claim promises.explains_skipped_months(file, saved)
 
   entry = saved.plan else return
@@ -133,8 +133,8 @@ proof fn skipped_months_are_explained(
         promises.explains_shares(file, saved, plan.months[at].shares, month)
       }
   } by {
-    bills_agree(moved, plan, at)
-    shares_are_explained(file, moved, plan, saved, at, month)
+    bills_agree(migration, plan, at)
+    shares_are_explained(file, migration, plan, saved, at, month)
   }
 }
 
@@ -178,49 +178,50 @@ proof fn line_plays(
       - category_total(category_of, month.spent, line.category)
 }
 
-proof fn history_ends_with(moved: Migration, saved: NewFile) {
-  require describes_all(saved.categories, moved), shows_all(saved.months, moved)
+proof fn history_ends_with(migration: Migration, saved: NewFile) {
+  require describes_all(saved.categories, migration), shows_all(saved.months, migration)
   claim every category in 0..saved.categories.size {
     promises.balance_before(saved, saved.months.size, category)
-      == category_total(moved.grouping.category_of, moved.old_closing().held, category)
+      == category_total(migration.grouping.category_of, migration.old_closing().held, category)
   }
 }
 
 proof fn planned_month_plays(
-  moved: Migration,
+  migration: Migration,
   plan: bill_plan.Plan,
   saved: NewFile,
   entry: Plan,
   at: Int,
 ) {
-  require describes_all(saved.categories, moved), shows_all(saved.months, moved)
-  require bill_plan.is_plan_for(moved, plan),
-    shows_plan(entry, moved, plan),
+  require describes_all(saved.categories, migration), shows_all(saved.months, migration)
+  require bill_plan.is_plan_for(migration, plan),
+    shows_plan(entry, migration, plan),
     0 <= at < plan.months.size
   claim promises.plays_planned_month(saved, entry.months, at)
 
   month = plan.months[at]
   opening = held_before(plan, at)
-  positions_agree(moved, saved)
-  history_ends_with(moved, saved)
-  prove bill_plan.follows_rules(moved.grouping, opening, plan.calendar, at, month)
+  positions_agree(migration, saved)
+  history_ends_with(migration, saved)
+  prove bill_plan.follows_rules(migration.grouping, opening, plan.calendar, at, month)
   prove every line in month.lines {
     line.balance
-        == max(category_total(moved.grouping.category_of, opening, line.category), 0)
+        == max(category_total(migration.grouping.category_of, opening, line.category), 0)
           + line.allocation
           - line.spent
       and line.allocation >= 0
       and line.balance >= 0
   } by {
-    line_plays(moved.grouping, opening, plan.calendar, at, month, line)
+    line_plays(migration.grouping, opening, plan.calendar, at, month, line)
   }
 }
 
-proof fn plan_is_right(file: OldFile, moved: Migration, plan: bill_plan.Plan, saved: NewFile) {
-  require old_budget.is_read_from(file, moved.budget), describes_all(saved.categories, moved)
-  require shows_all(saved.months, moved), bill_plan.is_plan_for(moved, plan)
-  require every at in 0..saved.months.size { migration.replays_month(file, moved, at) }
-  require saved.plan is some(shown) and shows_plan(shown, moved, plan)
+proof fn plan_is_right(file: OldFile, migration: Migration, plan: bill_plan.Plan, saved: NewFile) {
+  require old_budget.is_read_from(file, migration.budget),
+    describes_all(saved.categories, migration)
+  require shows_all(saved.months, migration), bill_plan.is_plan_for(migration, plan)
+  require every at in 0..saved.months.size { replays_month(file, migration, at) }
+  require saved.plan is some(shown) and shows_plan(shown, migration, plan)
   claim promises.follows_plan_rules(file, saved)
   claim promises.bills_are_ready(file, saved)
   claim promises.skips_its_month(file, saved)
@@ -229,21 +230,21 @@ proof fn plan_is_right(file: OldFile, moved: Migration, plan: bill_plan.Plan, sa
 
   entry = saved.plan else return
   bill_plan.Calendar { start, skip } = plan.calendar
-  closings_agree(file, moved, saved)
-  prove promises.months_of(saved).last() == moved.budget.periods.last()?.month
+  closings_agree(file, migration, saved)
+  prove promises.months_of(saved).last() == migration.budget.periods.last()?.month
   prove every at, month in entry.months {
     promises.plans_month(file, saved, skip, start, at, month)
   } by {
-    planned_month_is_right(file, moved, plan, saved, at, month)
+    planned_month_is_right(file, migration, plan, saved, at, month)
   }
 
   prove every at in 0..plan.months.size {
     promises.plays_planned_month(saved, entry.months, at)
   } by {
-    planned_month_plays(moved, plan, saved, entry, at)
+    planned_month_plays(migration, plan, saved, entry, at)
   }
 
-  skipped_months_are_explained(file, moved, plan, saved)
+  skipped_months_are_explained(file, migration, plan, saved)
 
   // A bill is ready by the rules alone, whatever it began with and whichever category it's in.
   prove every at in 0..plan.months.size {
