@@ -170,42 +170,39 @@ fn plan_entry(migration: Migration, plan: bill_plan.Plan) -> Plan {
 }
 
 pub fn convert(file: OldFile, max_categories: Int, request: Request? = none) -> NewFile {
+  // SPEC.md's three rules, from promises.stet.
+  claim if succeeds { promises.totals_agree(result) }
+  claim if succeeds { promises.keeps_purchases(file, result) }
+  claim if succeeds { promises.bills_are_safe(file, result) }
+
+  // The categories, from promises/categories.stet.
   claim if succeeds { result.categories.size <= max_categories }
   claim if succeeds { promises.names_differ(result) }
   claim if succeeds { promises.places_each_envelope(file, result) }
   claim if succeeds { promises.keeps_choices(file, result) }
-  claim if succeeds { promises.bills_are_safe(file, result) }
-  claim if succeeds { promises.opens_the_same(file, result) }
-  claim if succeeds {
-    promises.keeps_purchases(file, result) and result.income == file.income
-  }
 
+  // The history, from promises/history.stet.
+  claim if succeeds { result.income == file.income }
+  claim if succeeds { promises.opens_the_same(file, result) }
   claim if succeeds { promises.means_the_same(file, result) }
   claim if succeeds { promises.has_no_long_gap(file, promises.months_of(result)) }
   claim if succeeds { promises.plays_in_new_app(result) }
   claim if succeeds { promises.loses_no_money(file, result) }
   claim if succeeds { promises.leaves_open_months_alone(file, result) }
-  claim if succeeds { promises.points_out_short_bills(file, result) }
-  claim if succeeds { promises.explains_changes(result) }
+
+  // The plan, from promises/plan.stet. The two lemmas below say what it leaves alone.
   claim if succeeds { result.plan?.months.size == request?.length }
   claim if succeeds { result.plan?.skip == request?.skip }
   claim if succeeds { promises.follows_plan_rules(file, result) }
   claim if succeeds { promises.bills_are_ready(file, result) }
-  claim if succeeds { promises.points_out_overdue_bills(file, result) }
   claim if succeeds { promises.skips_its_month(file, result) }
-  claim if succeeds { promises.explains_skipped_months(file, result) }
   claim if succeeds { promises.plan_plays_in_new_app(result) }
 
-  claim if succeeds {
-    every month in result.months {
-      month.lines.sum(line => line.balance) + month.unassigned == month.total == month.old_total
-    }
-  }
-
-  claim if succeeds {
-    result.purchases.map(purchase => (purchase.date, purchase.amount))
-      == file.purchases.map(purchase => (purchase.date, purchase.amount))
-  }
+  // The notices and the explanations, from promises/notices.stet.
+  claim if succeeds { promises.points_out_short_bills(file, result) }
+  claim if succeeds { promises.points_out_overdue_bills(file, result) }
+  claim if succeeds { promises.explains_changes(result) }
+  claim if succeeds { promises.explains_skipped_months(file, result) }
 
   migration = migrate(file, max_categories)
   plan = request.map(asked => bill_plan.make(migration, asked))

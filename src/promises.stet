@@ -10,6 +10,13 @@ import ./plan_rules
 
 part promises/categories, promises/history, promises/plan, promises/notices
 
+// In every month, the categories plus unassigned money come to the same total in both apps.
+pub spec fn totals_agree(saved: NewFile) -> Bool {
+  every month in saved.months {
+    month.lines.sum(line => line.balance) + month.unassigned == month.total == month.old_total
+  }
+}
+
 // Each purchase is as it was, and its category's name is that of the one that lists its envelope.
 pub spec fn keeps_purchases(file: OldFile, saved: NewFile) -> Bool {
   saved.purchases.size == file.purchases.size and every at, now in saved.purchases {
