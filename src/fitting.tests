@@ -1,16 +1,8 @@
 import time
 import ./naming { name_categories }
 import ./new_file
-import ./old_file { Envelope, Name, OldFile }
-import ./samples { Limit, Sample }
-
-fn envelope(name: Name, kind: Kind, opening: Money = 0, category: Name? = none) -> Envelope {
-  Envelope { name, kind, opening, category }
-}
-
-fn spill(from: Name, into: Name) -> old_file.Spill {
-  old_file.Spill { from, into, what: :leftover, above: none }
-}
+import ./old_file { Envelope, OldFile }
+import ./samples { Limit, Sample, envelope, key, spill }
 
 fn fitted_names(envelopes: [Envelope], limit: Int, spills: [old_file.Spill] = []) -> List<Text> {
   name_categories(fit(old_budget.from_file(OldFile { envelopes, spills }), limit))
@@ -45,14 +37,16 @@ test "different kinds stay apart, whatever the limit" {
 }
 
 test "a spill brings envelopes together, but only within a kind" {
-  expect fitted_names(household(), 6, [spill("Tax", "Food"), spill("Treats", "Food")])
-    == ["Food + Treats", "Tax", "Bus", "Insurance", "Trip", "Roof"]
+  expect fitted_names(household(), 6, [
+    spill("Tax", "Food", :leftover),
+    spill("Treats", "Food", :leftover),
+  ]) == ["Food + Treats", "Tax", "Bus", "Insurance", "Trip", "Roof"]
 }
 
 test "a category that the household named is left alone" {
   var envelopes = household()
   envelopes[2].category = "Fun"
-  expect fitted_names(envelopes, 6, [spill("Treats", "Food")])
+  expect fitted_names(envelopes, 6, [spill("Treats", "Food", :leftover)])
     == ["Food + Bus", "Tax", "Fun", "Insurance", "Trip", "Roof"]
   expect fitted_names(envelopes, 3) fails TooFewCategories { allowed: 3, needed: 4 }
 }
@@ -70,8 +64,6 @@ test "a made-up name gives way to an envelope's own" {
 
 // A slow model of the choice that README.md describes. A group is its envelopes' names.
 data Group { names: List<Text>, kind: Kind, is_chosen: Bool }
-
-fn key(name: Str) -> Text { name.trim().lower_ascii() }
 
 fn Group.has(self, name: Str) -> Bool { @names.has(key(name)) }
 
@@ -221,7 +213,7 @@ test "an envelope that's filled by spills isn't taken for an unused one" {
       envelope("Gifts", :savings, 120),
       envelope("Books", :savings, 60),
     ],
-    spills: [spill("Food", "Roof")],
+    spills: [spill("Food", "Roof", :leftover)],
     allocations: [
       old_file.Allocation {
         month: time.YearMonth { year: 2026, month: 1 },
@@ -252,6 +244,11 @@ test "the most money that a file may hold can spill back and forth for a century
     amount: 0,
   })
 
-  file = OldFile { envelopes, spills: [spill("A", "B"), spill("B", "A")], allocations }
+  file = OldFile {
+    envelopes,
+    spills: [spill("A", "B", :leftover), spill("B", "A", :leftover)],
+    allocations,
+  }
+
   expect name_categories(fit(old_budget.from_file(file), 3)) == ["A", "B", "C + D"]
 }

@@ -1,15 +1,11 @@
-import ./old_file { Name }
-
-fn envelope(name: Name, kind: Kind, category: Name? = none) -> Envelope {
-  Envelope { name, kind, category }
-}
+import ./samples { envelope }
 
 test "envelopes that name the same category share it, and may name another envelope" {
   grouping = Grouping.as_chosen([
-    envelope("Treats", :everyday, "food"),
-    envelope("Tax", :yearly_bill, "Bills"),
+    envelope("Treats", :everyday, category: "food"),
+    envelope("Tax", :yearly_bill, category: "Bills"),
     envelope("Food", :everyday),
-    envelope("Insurance", :yearly_bill, "BILLS"),
+    envelope("Insurance", :yearly_bill, category: "BILLS"),
     envelope("Heating", :everyday),
   ])
   expect grouping.category_of == [0, 1, 0, 1, 2]
@@ -22,7 +18,7 @@ test "envelopes that name the same category share it, and may name another envel
 
 test "a yearly bill can't join an everyday envelope, even on request" {
   food = envelope("Food", :everyday)
-  tax = envelope("Tax", :yearly_bill, "Food")
+  tax = envelope("Tax", :yearly_bill, category: "Food")
   expect Grouping.as_chosen([food, tax]) fails MixedKinds { category_kind: :everyday, .. }
   expect Grouping.as_chosen([tax, food]) fails MixedKinds { category_kind: :yearly_bill, .. }
 }

@@ -4,10 +4,7 @@ import ./bill_plan { Refusal, Request }
 import ./fitting { TooFewCategories }
 import ./grouping { MixedKinds }
 import ./old_file { Envelope, Name, Spilled }
-import ./samples { Limit, PlanSample, Sample, written }
-
-// The samples' names are all ASCII.
-fn key(name: Str) -> Text { name.trim().lower_ascii() }
+import ./samples { Limit, PlanSample, Sample, key, read_amount, written }
 
 fn lists(category: Category, name: Str) -> Bool {
   category.old_envelopes.any(member => key(member) == key(name))
@@ -90,7 +87,7 @@ fn play_new_month(edit app: App, saved: NewFile, month: Month) {
 fn explained_change(line: Line) -> Money {
   line.explanation.sum(sentence => {
     ["It", "gets", figure, direction, ..] = sentence.words().list() else return Money(0)
-    change = Money.read(figure.replace(",", "")) else panic("that's an amount")
+    change = read_amount(figure) else panic("that's an amount")
     if direction == "less" { -change } else { change }
   })
 }
@@ -456,7 +453,7 @@ fn advised_cut(notice: Str, category: Str, held: Int) -> Int? {
 
   if not notice.contains(" allocate that much less ") { return none }
   figure = (try notice.strip_prefix("{category} ends ")).cut(' ').0
-  (Money.read(figure.replace(",", "")) else panic("that's an amount")).units
+  (read_amount(figure) else panic("that's an amount")).units
 }
 
 // The household does all that it's told. It moves by hand what would still have spilled in the last
@@ -663,9 +660,7 @@ test "skipping a month changes no payment, and nothing outside the plan" (
 // Adds up what a planned line's sentences say that its bills get, less what was already taken.
 fn explained_allocation(line: PlannedLine) -> Money {
   line.explanation.sum(sentence => {
-    figures = sentence.replace(",", "")
-      .words()
-      .filter_map(word => if word.contains(".") { Money.read(word) } else { none })
+    figures = sentence.words().filter_map(read_amount)
     if sentence.contains(" so it gets that much ") { return figures.sum() }
     if sentence.starts_with("The new app has already taken ") { -figures.sum() } else { Money(0) }
   })

@@ -2,22 +2,18 @@ import time { YearMonth }
 import ./bill_plan { Request }
 import ./ledger { Money }
 import ./new_file
-import ./old_file { Allocation, Envelope, OldFile, Spill, Spilled }
-import ./samples { Limit, PlanSample, Sample }
+import ./old_file { Allocation, OldFile, Spill }
+import ./samples { Limit, PlanSample, Sample, envelope, spill }
 
 // The notices for one quiet month, which Food opens with `food` and Tax with 100.
 fn notices_for(food: Money, spills: [Spill]) -> List<Text> {
   envelopes = [
-    Envelope { name: "Food", kind: :everyday, opening: food, category: none },
-    Envelope { name: "Tax", kind: :yearly_bill, opening: 100, category: none },
-    Envelope { name: "Insurance", kind: :yearly_bill, category: none },
+    envelope("Food", :everyday, food),
+    envelope("Tax", :yearly_bill, 100),
+    envelope("Insurance", :yearly_bill),
   ]
   nothing = Allocation { month: YearMonth { year: 2026, month: 3 }, envelope: "Food", amount: 0 }
   list(migration.migrate(OldFile { envelopes, spills, allocations: [nothing] }, 2))
-}
-
-fn spill(from: old_file.Name, into: old_file.Name, what: Spilled) -> Spill {
-  Spill { from, into, what, above: none }
 }
 
 const march_is_over =
@@ -49,10 +45,10 @@ test "money that went to a yearly bill is no cause for concern" {
 
 test "an ended spill that would drain a yearly bill comes with a caution, even if it never ran" {
   envelopes = [
-    Envelope { name: "Treats", kind: :everyday, category: none },
-    Envelope { name: "Holiday", kind: :savings, category: none },
-    Envelope { name: "Tax", kind: :yearly_bill, opening: 900, category: none },
-    Envelope { name: "Car", kind: :yearly_bill, opening: 300, category: none },
+    envelope("Treats", :everyday),
+    envelope("Holiday", :savings),
+    envelope("Tax", :yearly_bill, 900),
+    envelope("Car", :yearly_bill, 300),
   ]
   spills = [
     spill("Treats", "Tax", :overspending),
@@ -84,11 +80,11 @@ test "a shortfall in the last month comes with advice for the next" {
 test "a bill that uses another's money is pointed out, between the shortfalls and the spills" {
   file = OldFile {
     envelopes: [
-      Envelope { name: "Treats", kind: :everyday, opening: -5, category: none },
-      Envelope { name: "Tax", kind: :yearly_bill, opening: 900, category: none },
-      Envelope { name: "Car", kind: :yearly_bill, opening: 300, category: none },
-      Envelope { name: "TV", kind: :yearly_bill, opening: -10, category: "Small" },
-      Envelope { name: "Boiler", kind: :yearly_bill, category: "Small" },
+      envelope("Treats", :everyday, -5),
+      envelope("Tax", :yearly_bill, 900),
+      envelope("Car", :yearly_bill, 300),
+      envelope("TV", :yearly_bill, -10, category: "Small"),
+      envelope("Boiler", :yearly_bill, category: "Small"),
     ],
     spills: [spill("Treats", "Car", :leftover)],
     purchases: [
@@ -115,12 +111,12 @@ test "a bill that uses another's money is pointed out, between the shortfalls an
 
 test "with no months, the bills' opening balances count, in the envelopes' order" {
   envelopes = [
-    Envelope { name: "Tax", kind: :yearly_bill, opening: 0.01, category: "House" },
-    Envelope { name: "Car", kind: :yearly_bill, opening: -1, category: none },
-    Envelope { name: "Boiler", kind: :yearly_bill, opening: -1200, category: "House" },
-    Envelope { name: "Licence", kind: :yearly_bill, opening: 1, category: "Car" },
-    Envelope { name: "Food", kind: :everyday, opening: -1, category: none },
-    Envelope { name: "Treats", kind: :everyday, opening: 2, category: "Food" },
+    envelope("Tax", :yearly_bill, 0.01, category: "House"),
+    envelope("Car", :yearly_bill, -1),
+    envelope("Boiler", :yearly_bill, -1200, category: "House"),
+    envelope("Licence", :yearly_bill, 1, category: "Car"),
+    envelope("Food", :everyday, -1),
+    envelope("Treats", :everyday, 2, category: "Food"),
   ]
   notices = list(migration.migrate(OldFile { envelopes }, 3))
   expect notices[0].starts_with("House ends 1,199.99 overspent. ")
@@ -135,10 +131,7 @@ test "with no months, the bills' opening balances count, in the envelopes' order
 test "a last month that was taken as over is pointed out, if its spills moved anything" {
   march = time.Date { year: 2026, month: 3, day: 9 }
   file = OldFile {
-    envelopes: [
-      Envelope { name: "Food", kind: :everyday, category: none },
-      Envelope { name: "Holiday", kind: :savings, category: none },
-    ],
+    envelopes: [envelope("Food", :everyday), envelope("Holiday", :savings)],
     spills: [spill("Food", "Holiday", :leftover)],
     allocations: [Allocation { month: march.year_month(), envelope: "Food", amount: 420 }],
     purchases: [old_file.Purchase { date: march, envelope: "Food", amount: 60, payee: none }],
@@ -189,9 +182,9 @@ test "a mistyped current_month that changes any figure is shown in the final not
 
 test "a notice says where an envelope went, even if a yearly bill now has its name" {
   envelopes = [
-    Envelope { name: "Car", kind: :everyday, category: "Fuel" },
-    Envelope { name: "Road tax", kind: :yearly_bill, opening: 240, category: "Car" },
-    Envelope { name: "Treats", kind: :everyday, category: none },
+    envelope("Car", :everyday, category: "Fuel"),
+    envelope("Road tax", :yearly_bill, 240, category: "Car"),
+    envelope("Treats", :everyday),
   ]
   file = OldFile { envelopes, spills: [spill("Car", "Treats", :leftover)] }
   expect list(migration.migrate(file, 3)) == [

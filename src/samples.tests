@@ -1,4 +1,5 @@
-// Small budgets for generated tests. They have few names and months, so that entries often meet.
+// Small budgets for generated tests, and the helpers that several files of tests share. The budgets
+// have few names and months, so that entries often meet.
 import time
 import ./bill_plan
 import ./ledger { Money }
@@ -122,8 +123,24 @@ pub fn PlanSample.file(self) -> OldFile {
   file
 }
 
+pub fn envelope(name: Name, kind: Kind, opening: Money = 0, category: Name? = none) -> Envelope {
+  Envelope { name, kind, opening, category }
+}
+
+pub fn spill(from: Name, into: Name, what: Spilled) -> old_file.Spill {
+  old_file.Spill { from, into, what, above: none }
+}
+
+// Two names are the same if their keys are. The samples' names are all ASCII.
+pub fn key(name: Str) -> Text { name.trim().lower_ascii() }
+
 // Writes an amount as people should see it, as in -1,234.50, with none of the program's code.
 pub fn written(cents: Int) -> Text {
   sign = if cents < 0 { "-" } else { "" }
   "{sign}{(cents.abs() / 100).with_commas()}.{(cents.abs() % 100).zero_pad(2)}"
+}
+
+// Reads an amount back from one word of a sentence. It's none for any other word, even a count.
+pub fn read_amount(word: Str) -> Money? {
+  if word.contains(".") { Money.read(word.replace(",", "")) } else { none }
 }
