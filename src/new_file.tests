@@ -1,87 +1,11 @@
-// Checks the saved file against a slow model of both apps. The model works in cents, by name, from
-// the entries in the two files, and calls none of the program's code.
+// Checks the saved file against the slow models in models/, which call none of the program's code.
 import ./bill_plan { Refusal, Request }
 import ./fitting { TooFewCategories }
 import ./grouping { MixedKinds }
-import ./old_file { Envelope, Name, Spilled }
+import ./models/apps { App, Apps, PlayedMonth, Replay, Transfer, is_over, play_old_month, replay }
+import ./models/lookups { are_together, category_listing, envelope_called, lists, month_number }
+import ./old_file { Envelope, Name }
 import ./samples { Limit, PlanSample, Sample, key, read_amount, written }
-
-fn lists(category: Category, name: Str) -> Bool {
-  category.old_envelopes.any(member => key(member) == key(name))
-}
-
-fn envelope_called(file: OldFile, name: Str) -> Envelope {
-  file.envelopes.first_where(each => key(each.name) == key(name)) else panic("that's an envelope")
-}
-
-data App { held: Map<Text, Int>, unassigned: Int }
-
-fn App.add(edit self, name: Str, cents: Int) { @held.get_or_insert(key(name), 0) += cents }
-
-fn App.allocate(edit self, name: Str, cents: Int) {
-  @add(name, cents)
-  @unassigned -= cents
-}
-
-fn App.receive(edit self, income: [Income], month: time.YearMonth) {
-  for payment in income {
-    if payment.date.year_month() == month { @unassigned += payment.amount.units }
-  }
-}
-
-fn App.balance(self, name: Str) -> Int {
-  @held.get(key(name)) else panic("that name is in the budget")
-}
-
-fn App.total(self) -> Int { @held.values().sum() + @unassigned }
-
-// Money that a spill took from one envelope and gave to another.
-data Transfer { giver: Text, receiver: Text, cents: Int, what: Spilled }
-
-fn is_over(file: OldFile, month: time.YearMonth) -> Bool {
-  current = file.current_month else return true
-  current.months_until(month) < 0
-}
-
-fn play_old_month(edit app: App, file: OldFile, month: time.YearMonth) -> List<Transfer> {
-  app.receive(file.income, month)
-  for entry in file.allocations {
-    if entry.month == month { app.allocate(entry.envelope, entry.amount.units) }
-  }
-
-  for entry in file.purchases {
-    if entry.date.year_month() == month { app.add(entry.envelope, -entry.amount.units) }
-  }
-
-  if not is_over(file, month) { return [] }
-
-  var transfers = List<Transfer>()
-  for spill in file.spills {
-    excess = app.balance(spill.from) - Money(spill.above else 0).units
-    if (spill.what is :leftover and excess > 0) or (spill.what is :overspending and excess < 0) {
-      app.add(spill.from, -excess)
-      app.add(spill.into, excess)
-      (from, into) =
-        (envelope_called(file, spill.from).name, envelope_called(file, spill.into).name)
-      (giver, receiver) = if excess > 0 { (from, into) } else { (into, from) }
-      transfers.push(Transfer { giver, receiver, cents: excess.abs(), what: spill.what })
-    }
-  }
-
-  transfers
-}
-
-fn play_new_month(edit app: App, saved: NewFile, month: Month) {
-  for name in app.held.keys() {
-    if app.balance(name) < 0 { app.allocate(name, -app.balance(name)) }
-  }
-
-  app.receive(saved.income, month.month)
-  for line in month.lines { app.allocate(line.category, line.allocation.units) }
-  for entry in saved.purchases {
-    if entry.date.year_month() == month.month { app.add(entry.category, -entry.amount.units) }
-  }
-}
 
 // Adds up the sentences such as "It gets 1,030.00 less because …".
 fn explained_change(line: Line) -> Money {
@@ -151,13 +75,9 @@ fn check_parts(file: OldFile, month: time.YearMonth, category: Category, line: L
   expect line.explanation.has("The balance is {parts(category, name => old_app.balance(name))}.")
 }
 
-fn home_of(saved: NewFile, name: Str) -> Category {
-  saved.categories.first_where(each => lists(each, name)) else panic("it has a category")
-}
-
 // An envelope's name, with its category unless that's just the same envelope.
 fn located(saved: NewFile, name: Str) -> Text {
-  home = home_of(saved, name)
+  home = category_listing(saved, name)
   if home.old_envelopes == [home.name] {
     Text(name)
   } else {
@@ -179,22 +99,13 @@ fn bill_notices(
   })
 }
 
-fn are_together(saved: NewFile, first: Str, second: Str) -> Bool {
-  saved.categories.any(each => lists(each, first) and lists(each, second))
-}
-
 // After those about bills, there's a notice for each last shortfall, each bill that uses another's
 // money, each that a plan saves nothing for, each that's due before it starts, each spill that
 // ends, a last month whose spills may have run too soon, and a current month that may be mistyped.
-fn check_notices(
-  file: OldFile,
-  saved: NewFile,
-  about_bills: [Text],
-  last_transfers: [Transfer],
-  old_app: App,
-  new_app: App,
-) {
-  var notices = copy about_bills
+fn check_notices(file: OldFile, saved: NewFile, played: Replay) {
+  Apps { old_app, new_app } = played.ended
+  var notices =
+    played.months.flat_map(each => bill_notices(file, saved, each.month, each.transfers))
   for category in saved.categories {
     held = new_app.balance(category.name)
     if held >= 0 { continue }
@@ -258,9 +169,10 @@ fn check_notices(
     )
   }
 
-  crossed = last_transfers.any(each => not are_together(saved, each.giver, each.receiver))
-  if file.current_month is none and crossed and saved.months.last() is some(last) {
-    notices.push("The history takes {last.month} as over, and ran its spills.")
+  if file.current_month is none and played.months.last() is some(last) {
+    if last.transfers.any(each => not are_together(saved, each.giver, each.receiver)) {
+      notices.push("The history takes {last.month} as over, and ran its spills.")
+    }
   }
 
   if file.current_month is some(current) and saved.months.last() is some(last) {
@@ -327,60 +239,42 @@ fn check_entries(file: OldFile, saved: NewFile) {
   }
 }
 
-fn open_old_app(file: OldFile) -> App {
-  App {
-    held: Map.of(file.envelopes, envelope => (key(envelope.name), envelope.opening.units)),
-    unassigned: file.opening_unassigned.units,
+fn check_month(file: OldFile, saved: NewFile, month: Month, played: PlayedMonth) {
+  Apps { old_app, new_app } = played.ended
+  expect new_app.total() == old_app.total() and month.total.units == old_app.total()
+  expect month.old_total.units == old_app.total()
+  expect month.income
+    == file.income.filter(each => each.date.year_month() == month.month).sum(each => each.amount)
+  expect month.lines.map(line => line.category) == saved.categories.map(category => category.name)
+  expect new_app.unassigned == old_app.unassigned and month.unassigned.units == old_app.unassigned
+
+  for at, category in saved.categories {
+    line = month.lines[at]
+    members = category.old_envelopes
+    expect line.balance.units == new_app.balance(category.name)
+    expect line.balance.units == members.sum(name => old_app.balance(name))
+    expect line.old_allocation
+      == file.allocations
+        .filter(entry => entry.month == month.month and lists(category, entry.envelope))
+        .sum(entry => entry.amount)
+    expect line.spent
+      == file.purchases
+        .filter(entry => entry.date.year_month() == month.month and lists(category, entry.envelope))
+        .sum(entry => entry.amount)
+    expect line.allocation == line.old_allocation + explained_change(line)
+    check_reasons(category, line, played.began.new_app.balance(category.name), played.transfers)
+    check_parts(file, month.month, category, line, old_app)
   }
 }
 
-fn open_new_app(saved: NewFile) -> App {
-  App {
-    held: Map.of(saved.categories, category => (key(category.name), category.opening.units)),
-    unassigned: saved.opening_unassigned.units,
-  }
-}
+fn check_history(file: OldFile, saved: NewFile) {
+  played = replay(file, saved)
+  for at, month in saved.months { check_month(file, saved, month, played.months[at]) }
 
-fn check_months(file: OldFile, saved: NewFile) {
-  var old_app = open_old_app(file), new_app = open_new_app(saved)
-  var about_bills = List<Text>(), transfers = List<Transfer>()
-  for month in saved.months {
-    openings = saved.categories.map(category => new_app.balance(category.name))
-    transfers = play_old_month(edit old_app, file, month.month)
-    about_bills += bill_notices(file, saved, month.month, transfers)
-    play_new_month(edit new_app, saved, month)
-    expect new_app.total() == old_app.total() and month.total.units == old_app.total()
-    expect month.old_total.units == old_app.total()
-    expect month.income
-      == file.income.filter(each => each.date.year_month() == month.month).sum(each => each.amount)
-    expect month.lines.map(line => line.category) == saved.categories.map(category => category.name)
-    expect new_app.unassigned == old_app.unassigned and month.unassigned.units == old_app.unassigned
-
-    for at, category in saved.categories {
-      line = month.lines[at]
-      members = category.old_envelopes
-      expect line.balance.units == new_app.balance(category.name)
-      expect line.balance.units == members.sum(name => old_app.balance(name))
-      expect line.old_allocation
-        == file.allocations
-          .filter(entry => entry.month == month.month and lists(category, entry.envelope))
-          .sum(entry => entry.amount)
-      expect line.spent
-        == file.purchases
-          .filter(
-            entry => entry.date.year_month() == month.month and lists(category, entry.envelope)
-          )
-          .sum(entry => entry.amount)
-      expect line.allocation == line.old_allocation + explained_change(line)
-      check_reasons(category, line, openings[at], transfers)
-      check_parts(file, month.month, category, line, old_app)
-    }
-  }
-
-  check_notices(file, saved, about_bills, transfers, old_app, new_app)
+  check_notices(file, saved, played)
 
   // No month with an entry in it was left out.
-  expect old_app.total()
+  expect played.ended.old_app.total()
     == (
       file.opening_unassigned
         + file.envelopes.sum(each => each.opening)
@@ -407,7 +301,7 @@ fn check_conversion(file: OldFile, limit: Int) {
   saved = json.decode_strict<NewFile>(convert(file, limit).encode())
   check_categories(file, saved, limit)
   check_entries(file, saved)
-  check_months(file, saved)
+  check_history(file, saved)
 }
 
 test "the saved budget, played in a model of the new app, matches a model of the old" (
@@ -465,23 +359,18 @@ test "doing as the notices say corrects a category's overspending just once" (
   // The tests above check which budgets are refused.
   file = sample.file()
   saved = convert(file, limit) catch _ { return }
-  last = saved.months.last() else return
-  var old_app = open_old_app(file), new_app = open_new_app(saved)
-  for month in saved.months {
-    play_new_month(edit new_app, saved, month)
-    if month.month < last.month { _ = play_old_month(edit old_app, file, month.month) }
-  }
-
+  last = replay(file, saved).months.last() else return
+  var old_app = copy last.began.old_app, new_app = copy last.ended.new_app
   transfers = play_old_month(edit old_app, OldFile { ..file, current_month: none }, last.month)
   if not is_over(file, last.month) {
     for transfer in transfers {
-      new_app.add(home_of(saved, transfer.giver).name, -transfer.cents)
-      new_app.add(home_of(saved, transfer.receiver).name, transfer.cents)
+      new_app.add(category_listing(saved, transfer.giver).name, -transfer.cents)
+      new_app.add(category_listing(saved, transfer.receiver).name, transfer.cents)
     }
   }
 
   for at, category in saved.categories {
-    if last.lines[at].balance >= 0 { continue }
+    if saved.months[saved.months.size - 1].lines[at].balance >= 0 { continue }
     held = new_app.balance(category.name)
     cuts = saved.notices.filter_map(notice => advised_cut(notice, category.name, held))
 
@@ -489,8 +378,6 @@ test "doing as the notices say corrects a category's overspending just once" (
     expect max(held, 0) - cuts.sum() == category.old_envelopes.sum(name => old_app.balance(name))
   }
 }
-
-fn month_number(month: time.YearMonth) -> Int { month.year * 12 + month.month }
 
 // A yearly bill in the model of the plan, and what it got and paid in the latest month.
 data Saver {
@@ -582,17 +469,13 @@ fn check_planned_line(edit new_app: App, line: PlannedLine, bills: [Saver]) {
 
 fn check_plan(file: OldFile, saved: NewFile, start: Int, request: Request) {
   Request { length, skip } = request
-  var old_app = open_old_app(file), new_app = open_new_app(saved)
-  for month in saved.months {
-    _ = play_old_month(edit old_app, file, month.month)
-    play_new_month(edit new_app, saved, month)
-  }
-
+  ended = replay(file, saved).ended
+  var new_app = copy ended.new_app
   var savers = file.envelopes.filter(each => each.kind == :yearly_bill).map(bill => Saver {
     name: bill.name,
     cost: bill.cost?.units else 0,
     next_due: bill.due.map(month_number),
-    held: old_app.balance(bill.name),
+    held: ended.old_app.balance(bill.name),
   })
 
   plan = saved.plan else panic("a plan was asked for")
@@ -636,7 +519,7 @@ test "the saved plan, followed in a model of the new app, matches a model of eac
 
   saved = json.decode_strict<NewFile>(convert(file, limit, request).encode())
   expect NewFile { ..saved, plan: none, notices: unplanned.notices } == unplanned
-  check_months(file, saved)
+  check_history(file, saved)
   check_plan(file, saved, starts.max() else panic("a bill has a wait"), request)
 }
 
