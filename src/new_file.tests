@@ -2,8 +2,9 @@
 import ./bill_plan { Refusal, Request }
 import ./fitting { TooFewCategories }
 import ./grouping { MixedKinds }
-import ./models/apps { App, Apps, PlayedMonth, Replay, Transfer, is_over, play_old_month, replay }
-import ./models/lookups { are_together, category_listing, envelope_called, lists, month_number }
+import ./models/apps { App, Apps, PlayedMonth, Transfer, replay }
+import ./models/lookups { envelope_called, lists, month_number }
+import ./models/saved_notices { check_notices }
 import ./old_file { Envelope, Name }
 import ./samples { Limit, PlanSample, Sample, key, read_amount, written }
 
@@ -73,119 +74,6 @@ fn check_parts(file: OldFile, month: time.YearMonth, category: Category, line: L
   expect line.explanation.has("The old allocation is {allocated}.")
   expect line.explanation.has("Spending is {spent}.")
   expect line.explanation.has("The balance is {parts(category, name => old_app.balance(name))}.")
-}
-
-// An envelope's name, with its category unless that's just the same envelope.
-fn located(saved: NewFile, name: Str) -> Text {
-  home = category_listing(saved, name)
-  if home.old_envelopes == [home.name] {
-    Text(name)
-  } else {
-    "{name} (now in the category {home.name})"
-  }
-}
-
-fn bill_notices(
-  file: OldFile,
-  saved: NewFile,
-  month: time.YearMonth,
-  transfers: [Transfer],
-) -> List<Text> {
-  transfers.filter_map(transfer => {
-    if envelope_called(file, transfer.giver).kind != :yearly_bill { return none }
-    if envelope_called(file, transfer.receiver).kind == :yearly_bill { return none }
-    "In {month} the old app moved {written(transfer.cents)} from the yearly bill "
-      + "{located(saved, transfer.giver)} to {located(saved, transfer.receiver)}."
-  })
-}
-
-// After those about bills, there's a notice for each last shortfall, each bill that uses another's
-// money, each that a plan saves nothing for, each that's due before it starts, each spill that
-// ends, a last month whose spills may have run too soon, and a current month that may be mistyped.
-fn check_notices(file: OldFile, saved: NewFile, played: Replay) {
-  Apps { old_app, new_app } = played.ended
-  var notices =
-    played.months.flat_map(each => bill_notices(file, saved, each.month, each.transfers))
-  for category in saved.categories {
-    held = new_app.balance(category.name)
-    if held >= 0 { continue }
-    is_planned = saved.plan is not none and category.kind == :yearly_bill
-    if not is_planned and saved.months.last() is some(last) and not is_over(file, last.month) {
-      notices.push(
-        "{category.name} is {written(-held)} overspent so far in {last.month}. The new app will "
-          + "take whatever you haven't covered by the month's end from unassigned money, so next "
-          + "month allocate less by only that much."
-      )
-    } else {
-      notices.push(
-        "{category.name} ends {written(-held)} overspent. Next month the new app will take that "
-          + "from unassigned money, "
-          + if is_planned { "and the plan allows for that." } else { "so allocate that much less" }
-      )
-    }
-  }
-
-  bills = file.envelopes.filter(each => each.kind == :yearly_bill).map(each => Text(each.name))
-  for bill in bills {
-    held = old_app.balance(bill)
-    if held < 0
-        and bills.any(other => are_together(saved, bill, other) and old_app.balance(other) > 0) {
-      notices.push("{located(saved, bill)} ends {written(-held)} overspent, and is using money")
-    }
-  }
-
-  for bill in bills {
-    if saved.plan is not none and envelope_called(file, bill).cost is none {
-      notices.push(
-        "{located(saved, bill)} has no cost or due month, so the plan saves nothing for it."
-      )
-    }
-  }
-
-  for bill in file.envelopes {
-    (some(cost), some(due), some(plan)) = (bill.cost, bill.due, saved.plan) else continue
-    start = plan.months[0].month
-    if month_number(due) < month_number(start) {
-      notices.push(
-        "{located(saved, bill.name)} is due in {due}, but the plan only pays it in {start}. Check "
-          + "that it has its {written(cost.units)} in time. If it's already paid, move its due on "
-          + "a year."
-      )
-    }
-  }
-
-  for spill in file.spills {
-    if are_together(saved, spill.from, spill.into) { continue }
-
-    kept = Money(spill.above else 0).units
-    what: Text = match spill.what {
-      :leftover => if kept > 0 { "Anything above {written(kept)}" } else { "A leftover" }
-      :overspending => "Overspending"
-    }
-
-    (from, into) = (envelope_called(file, spill.from).name, envelope_called(file, spill.into).name)
-    notices.push(
-      "{what} in {located(saved, from)} will no longer spill into {located(saved, into)}."
-    )
-  }
-
-  if file.current_month is none and played.months.last() is some(last) {
-    if last.transfers.any(each => not are_together(saved, each.giver, each.receiver)) {
-      notices.push("The history takes {last.month} as over, and ran its spills.")
-    }
-  }
-
-  if file.current_month is some(current) and saved.months.last() is some(last) {
-    if file.spills.size > 0 and month_number(current) - month_number(last.month) is not 0 | 1 {
-      notices.push(
-        "The last entry is in {last.month}, but current_month is {current}. Check both, since "
-          + "spills run only before current_month."
-      )
-    }
-  }
-
-  expect saved.notices.size == notices.size
-  for at, notice in notices { expect saved.notices[at].starts_with(notice) }
 }
 
 // The envelopes that the file itself puts together, each under the name that they share.
@@ -337,46 +225,6 @@ test "a yearly bill's category never shares its name with everyday money" {
   })
 
   check_conversion(OldFile { envelopes, purchases }, each(1..=4))
-}
-
-// How much less a notice says to allocate to a category, once it has ended the month with `held`.
-fn advised_cut(notice: Str, category: Str, held: Int) -> Int? {
-  if notice.starts_with("{category} is ") and notice.contains(" whatever you haven't covered ") {
-    return max(-held, 0)
-  }
-
-  if not notice.contains(" allocate that much less ") { return none }
-  figure = (try notice.strip_prefix("{category} ends ")).cut(' ').0
-  (read_amount(figure) else panic("that's an amount")).units
-}
-
-// The household does all that it's told. It moves by hand what would still have spilled in the last
-// month, and then allocates less.
-test "doing as the notices say corrects a category's overspending just once" (
-  sample: Sample,
-  limit: Limit,
-) {
-  // The tests above check which budgets are refused.
-  file = sample.file()
-  saved = convert(file, limit) catch _ { return }
-  last = replay(file, saved).months.last() else return
-  var old_app = copy last.began.old_app, new_app = copy last.ended.new_app
-  transfers = play_old_month(edit old_app, OldFile { ..file, current_month: none }, last.month)
-  if not is_over(file, last.month) {
-    for transfer in transfers {
-      new_app.add(category_listing(saved, transfer.giver).name, -transfer.cents)
-      new_app.add(category_listing(saved, transfer.receiver).name, transfer.cents)
-    }
-  }
-
-  for at, category in saved.categories {
-    if saved.months[saved.months.size - 1].lines[at].balance >= 0 { continue }
-    held = new_app.balance(category.name)
-    cuts = saved.notices.filter_map(notice => advised_cut(notice, category.name, held))
-
-    // After the reset and the cut, next month's usual allocation goes as far as in the old app.
-    expect max(held, 0) - cuts.sum() == category.old_envelopes.sum(name => old_app.balance(name))
-  }
 }
 
 // A yearly bill in the model of the plan, and what it got and paid in the latest month.

@@ -1,9 +1,11 @@
 import time { YearMonth }
 import ./bill_plan { Request }
 import ./ledger { Money }
+import ./models/apps { is_over, play_old_month, replay }
+import ./models/lookups { category_listing }
 import ./new_file
 import ./old_file { Allocation, OldFile, Spill }
-import ./samples { Limit, PlanSample, Sample, envelope, spill }
+import ./samples { Limit, PlanSample, Sample, envelope, read_amount, spill }
 
 // The notices for one quiet month, which Food opens with `food` and Tax with 100.
 fn notices_for(food: Money, spills: [Spill]) -> List<Text> {
@@ -153,6 +155,46 @@ test "a last month that was taken as over is pointed out, if its spills moved an
   april = Allocation { month: YearMonth { year: 2026, month: 4 }, envelope: "Food", amount: 0 }
   expect list(migration.migrate(OldFile { ..file, allocations: file.allocations + [april] }, 2))
     == [ended]
+}
+
+// How much less a notice says to allocate to a category, once it has ended the month with `held`.
+fn advised_cut(notice: Str, category: Str, held: Int) -> Int? {
+  if notice.starts_with("{category} is ") and notice.contains(" whatever you haven't covered ") {
+    return max(-held, 0)
+  }
+
+  if not notice.contains(" allocate that much less ") { return none }
+  figure = (try notice.strip_prefix("{category} ends ")).cut(' ').0
+  (read_amount(figure) else panic("that's an amount")).units
+}
+
+// The household does all that it's told. It moves by hand what would still have spilled in the last
+// month, and then allocates less.
+test "doing as the notices say corrects a category's overspending just once" (
+  sample: Sample,
+  limit: Limit,
+) {
+  // The tests of new_file check which budgets are refused.
+  file = sample.file()
+  saved = new_file.convert(file, limit) catch _ { return }
+  last = replay(file, saved).months.last() else return
+  var old_app = copy last.began.old_app, new_app = copy last.ended.new_app
+  transfers = play_old_month(edit old_app, OldFile { ..file, current_month: none }, last.month)
+  if not is_over(file, last.month) {
+    for transfer in transfers {
+      new_app.add(category_listing(saved, transfer.giver).name, -transfer.cents)
+      new_app.add(category_listing(saved, transfer.receiver).name, transfer.cents)
+    }
+  }
+
+  for at, category in saved.categories {
+    if saved.months[saved.months.size - 1].lines[at].balance >= 0 { continue }
+    held = new_app.balance(category.name)
+    cuts = saved.notices.filter_map(notice => advised_cut(notice, category.name, held))
+
+    // After the reset and the cut, next month's usual allocation goes as far as in the old app.
+    expect max(held, 0) - cuts.sum() == category.old_envelopes.sum(name => old_app.balance(name))
+  }
 }
 
 type Slip = Int where -1200 <= it <= 1200  // how many months a mistyped one is out by
