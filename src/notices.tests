@@ -235,8 +235,9 @@ test "a notice says where an envelope went, even if a yearly bill now has its na
   ]
 }
 
-// A notice about a spill names two places, and one about a bill's shortfall names one. The other
-// notices name just a category.
+// The envelopes that a notice names, each with any note of its new category. That's both ends of an
+// ended spill or of a move out of a bill, or the one bill that's using another's money. It finds
+// none in any other notice, even those about a plan's bills, which do name one.
 fn places_in(notice: Str) -> List<Text> {
   if notice.ends_with(" for another bill.") { return [notice.cut_text(" ends ").0] }
   if notice.cut_text(" will no longer spill into ") is (start, some(rest)) {
@@ -328,6 +329,7 @@ test "no notice says to move money out of a category that the plan pays from" (
   plan = saved.plan else panic("a plan was asked for")
   payments = plan.months.flat_map(month => month.lines.filter(line => line.spent > 0))
   for notice in saved.notices {
+    // An overdue bill's notice says to move its due on a year, which moves no money.
     if not notice.replace(" move its due ", " ").contains(" move ") { continue }
     source = source_of(saved, notice)
     expect not payments.any(line => line.category == source.name)
