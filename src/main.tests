@@ -5,6 +5,7 @@ import server/scenarios {
 
 const pension: Str = embed "../examples/pension.json"
 const pension_report: Str = embed "../examples/pension-report.txt"
+const readme: Str = embed "../README.md"
 const examples = embed "../examples/"
 
 fn example(path: Str) -> Text {
@@ -49,6 +50,7 @@ fn shown(name: Str, options: Str, report: Str? = none) -> Example {
 
 test "each of the other examples prints its report" with scenarios {
   Example { budget, options, report } = each(
+    shown("heating", "--max-categories 1"),
     shown("history/name-taken", "-n 3"),
     shown("history/changes-cancel", "-n 3"),
     shown("history/money-left-a-bill", "-n 3"),
@@ -79,6 +81,12 @@ test "each of the other examples prints its report" with scenarios {
     write_file("example.json", budget)
     expect run_command("example.json {options}") == CommandResult { stdout: report }
   })
+}
+
+test "README.md shows its first example just as it is" {
+  lines =
+    example(each("heating.json", "heating.txt")).lines().map(line => Text("    {line}".trim_end()))
+  expect readme.contains(lines.join("\n"))
 }
 
 test "a budget with no history has only its categories" with scenarios {
