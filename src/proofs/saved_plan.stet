@@ -103,12 +103,7 @@ proof fn shares_are_explained(
     promises.explains_shares(file, saved, plan.months[at].shares, entry)
   }
 
-  month = plan.months[at]
   positions_agree(migration, saved)
-  prove every each, line in month.lines {
-    line.category == promises.bill_positions(saved)[each]
-      and describes(saved.categories[line.category], migration, line.category)
-  }
 }
 
 proof fn skipped_months_are_explained(
@@ -231,7 +226,6 @@ proof fn plan_is_right(file: OldFile, migration: Migration, plan: bill_plan.Plan
   entry = saved.plan else return
   bill_plan.Calendar { start, skip } = plan.calendar
   closings_agree(file, migration, saved)
-  prove promises.months_of(saved).last() == migration.budget.periods.last()?.month
   prove every at, month in entry.months {
     promises.plans_month(file, saved, skip, start, at, month)
   } by {
